@@ -1,0 +1,75 @@
+// What every node knows before the run: the logs, the stations and the schedule of passes.
+
+// These bounds keep a window's length times its rate inside an Int.
+pub type Seconds = Int where 0 <= it <= 4_000_000_000
+pub type Rate = Int where 1 <= it <= 2_000_000_000
+pub type PortionBytes = Int where 1 <= it <= 2_000_000_000
+pub type ByteCount = Int where 0 <= it <= 100_000_000_000_000
+
+// Each is a position in one of the mission's lists.
+pub type FileId = Int
+pub type StationId = Int
+pub type PassId = Int
+
+pub data LogFile {
+  name: Text,
+  bytes: ByteCount,
+  priority: Int = 0,  // A higher number is more important.
+  recorded_at: Seconds = 0,
+  deadline: Seconds? = none,
+}
+
+// A message between the site and the planner takes `delay`, plus up to `jitter` more.
+pub data Site { name: Text, delay: Seconds = 0, jitter: Seconds = 0 }
+
+pub data Pass {
+  station: StationId,
+  start: Seconds,
+  end: Seconds,
+  bytes_per_second: Rate,
+  has_uplink: Bool = false,
+} where start < end
+
+pub data Mission {
+  portion_bytes: PortionBytes,
+  recorder_bytes: ByteCount,
+  files: List<LogFile>,
+  sites: List<Site>,
+  passes: List<Pass>,  // In the order that they open.
+}
+  where every pass in passes { 0 <= pass.station < sites.size }
+    and every i in 1..passes.size { passes[i - 1].start <= passes[i].start }
+
+pub fn LogFile.is_in_time(self, stored_at: Int) -> Bool {
+  deadline = @deadline else return true
+  stored_at <= deadline
+}
+
+pub fn Site.longest_delay(self) -> Int { @delay + @jitter }
+
+pub fn Mission.site_of(self, pass: PassId) -> read Site { @sites[@passes[pass].station] }
+
+pub fn Mission.portion_count(self, file: FileId) -> Int {
+  @files[file].bytes.ceil_div(@portion_bytes)
+}
+
+// How many portions a pass can carry. Frames have one size, so a short portion takes a whole slot.
+pub fn Mission.slots(self, pass: PassId) -> Int {
+  window = @passes[pass]
+  (window.end - window.start) * window.bytes_per_second / @portion_bytes
+}
+
+// The last time at which a message can leave the planner and be sure not to be late for the pass.
+pub fn Mission.cutoff(self, pass: PassId) -> Int {
+  @passes[pass].start - @site_of(pass).longest_delay()
+}
+
+// Whether instructions that leave the planner now can go up when this pass opens.
+pub fn Mission.can_instruct(self, pass: PassId, now: Int) -> Bool {
+  @passes[pass].has_uplink and now <= @cutoff(pass)
+}
+
+// The time by which a pass's report reaches the planner, unless it's lost.
+pub fn Mission.report_due(self, pass: PassId) -> Int {
+  @passes[pass].end + @site_of(pass).longest_delay()
+}

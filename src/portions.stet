@@ -1,0 +1,50 @@
+// Logs are cut into portions, which are the unit that's planned, sent, stored and freed.
+import ./mission { ByteCount, FileId, PortionBytes }
+
+pub data Portion { file: FileId, index: Int }
+
+Portion is Ordered
+
+// A portion's bytes. The nodes pass them around without copying them.
+pub type Payload = Frozen<List<u8>>
+
+// Consecutive portions of one file.
+pub data Run { file: FileId, first: Int, count: Size }
+
+pub fn total(runs: [Run]) -> Int { runs.sum(run => run.count) }
+
+pub fn expand(runs: [Run]) -> List<Portion> {
+  runs.flat_map(run => List.filled_by(run.count, i => Portion {
+    file: run.file,
+    index: run.first + i,
+  }))
+}
+
+// Joins neighbors into runs, and keeps their order.
+pub fn runs_of(portions: [Portion]) -> List<Run> {
+  var runs = List<Run>()
+  for portion in portions {
+    if runs.last() is some(last)
+        and last.file == portion.file
+        and last.first + last.count == portion.index {
+      runs[runs.size - 1].count += 1
+    } else {
+      runs.push(Run { file: portion.file, first: portion.index, count: 1 })
+    }
+  }
+
+  runs
+}
+
+pub fn split(contents: [u8], portion_bytes: PortionBytes) -> List<Payload> {
+  contents.chunks(portion_bytes).map(chunk => Frozen.of(copy chunk))
+}
+
+// The portions of a file of zeros. They share their bytes, so a large file takes little memory.
+pub fn zeros(bytes: ByteCount, portion_bytes: PortionBytes) -> List<Payload> {
+  whole = Frozen.of(List.filled(min(bytes, portion_bytes), u8(0)))
+  var payloads = List.filled(bytes / portion_bytes, whole)
+  rest = bytes % portion_bytes
+  if rest > 0 { payloads.push(Frozen.of(List.filled(rest, u8(0)))) }
+  payloads
+}

@@ -1,0 +1,25 @@
+type Small = Int where 0 <= it <= 3
+type Width = Int where 1 <= it <= 9
+
+test "neighbors in one file make a run" {
+  runs = [Run { file: 0, first: 1, count: 2 }, Run { file: 1, first: 3, count: 1 }]
+  expect runs_of(expand(runs)) == runs
+  expect total(runs) == 3
+}
+
+test "runs hold the portions that they were made from" (pairs: List<(Small, Small)>) {
+  portions = pairs.map(((file, index)) => Portion { file, index })
+  expect expand(runs_of(portions)) == portions
+}
+
+test "a file's portions join up to the file" (contents: List<u8>, width: Width) {
+  payloads = split(contents, width)
+  expect payloads.size == contents.size.ceil_div(width)
+  var joined = List<u8>()
+  for payload in payloads { joined.extend(payload) }
+  expect joined == contents
+}
+
+test "zeros are cut like any other file" (bytes: u8, width: Width) {
+  expect zeros(bytes, width) == split(List.filled(bytes, u8(0)), width)
+}
