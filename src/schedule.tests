@@ -1,0 +1,41 @@
+import ./mission { LogFile }
+import ./samples { downlink, log_of, mission_of, run }
+
+fn assign_all(mission: Mission, first_pass: PassId = 0) -> List<List<Run>> {
+  wanted = List<List<Run>>.filled_by(mission.files.size, file => [
+    run(file, 0, mission.portion_count(file)),
+  ])
+  assign(mission, first_pass, wanted)
+}
+
+test "a file is spread over the passes from the first that's allowed" {
+  mission = mission_of([log_of(5)], [downlink(100), downlink(200), downlink(300)])
+  expect assign_all(mission, 1) == [[], [run(0, 0, 2)], [run(0, 2, 2)]]
+}
+
+test "only the gaps in a file are assigned" {
+  mission = mission_of([log_of(9)], [downlink(100), downlink(200)])
+  expect assign(mission, 0, [[run(0, 1, 1), run(0, 5, 2)]])
+    == [[run(0, 1, 1), run(0, 5, 1)], [run(0, 6, 1)]]
+}
+
+test "priority decides who gets the room, and then the deadline" {
+  files = [
+    LogFile { ..log_of(1), priority: Int.min_value(), deadline: 500 },
+    log_of(1),
+    LogFile { ..log_of(1), deadline: 4_000_000_000 },
+    LogFile { ..log_of(1), priority: Int.max_value() },
+  ]
+  expect assign_all(mission_of(files, [downlink(100)])) == [[run(3, 0, 1), run(2, 0, 1)]]
+}
+
+test "a file isn't assigned to a pass that opens before it's recorded" {
+  mission = mission_of([LogFile { ..log_of(1), recorded_at: 200 }], [downlink(199), downlink(200)])
+  expect assign_all(mission) == [[], [run(0, 0, 1)]]
+}
+
+test "an urgent file skips an earlier pass whose report would be late" {
+  files = [LogFile { ..log_of(2), priority: 1, deadline: 215 }, log_of(2)]
+  mission = mission_of(files, [downlink(100, station: 1), downlink(200)])
+  expect assign_all(mission) == [[run(1, 0, 2)], [run(0, 0, 2)]]
+}
