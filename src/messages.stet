@@ -1,0 +1,32 @@
+// All that the nodes say to each other.
+import crc
+import ./archive { Receipt }
+import ./mission { PassId }
+import ./portions { Payload, Portion, Run }
+
+pub data Plan {
+  number: Int,  // Counts from 1. A plan replaces those with lower numbers.
+  made_at: Int,
+  carrier: PassId,               // The pass that takes it up.
+  assignments: List<List<Run>>,  // By pass. Those before the carrier are empty.
+}
+
+// Goes from the planner, through the carrier's station, to the satellite.
+pub data Command { plan: Frozen<Plan>, receipts: List<Receipt> }
+
+// The satellite's account of itself during a pass.
+pub data Status {
+  plan: Int?,                  // The number of the plan that it's following.
+  overflowed: List<Run> = [],  // All that its recorder has had no room for.
+}
+
+pub data Frame { portion: Portion, payload: Payload, checksum: u32 }
+
+pub fn Frame.new(portion: Portion, payload: Payload) -> Frame {
+  Frame { portion, payload, checksum: crc.crc32(0, payload) }
+}
+
+pub fn Frame.is_intact(self) -> Bool { crc.crc32(0, @payload) == @checksum }
+
+// What a station caught in one pass. It has no status if it never heard the satellite.
+pub data Report { pass: PassId, status: Status? = none, frames: List<Frame> = [] }

@@ -1,0 +1,70 @@
+// The satellite's rules. It records logs, sends what its plan says, and frees what it has receipts
+// for.
+import ./messages { Command, Frame, Plan, Status }
+import ./mission { ByteCount, FileId, PassId }
+import ./portions { Payload, Portion, Run }
+
+pub type Satellite {
+  pub readonly capacity: ByteCount,
+  pub readonly recorder: Map<Portion, Payload> = Map(),
+  pub readonly used: Int = 0,
+  plan: Frozen<Plan>? = none,
+  overflowed: List<Run> = [],
+}
+  // The recorder never holds more than it has room for.
+  claim @used == @recorder.values().sum(payload => payload.size) and @used <= @capacity
+
+pub fn Satellite.new(capacity: ByteCount) -> Satellite { Satellite { capacity } }
+
+// Stores a new log until a portion doesn't fit, and returns how many portions it kept.
+pub fn Satellite.record(edit self, file: FileId, payloads: [Payload]) -> Int {
+  // A new log never pushes out an old one.
+  claim every portion, payload in old @recorder { @recorder.get(portion) == payload }
+
+  for index, payload in payloads {
+    if payload.size > @capacity - @used {
+      @overflowed.push(Run { file, first: index, count: payloads.size - index })
+      return index
+    }
+
+    portion = Portion { file, index }
+    if @recorder.has(portion) { panic("a log is recorded only once") }
+    @recorder[portion] = payload
+    @used += payload.size
+  }
+
+  payloads.size
+}
+
+// Takes a command, which may be old or repeated, and returns the portions that it freed.
+pub fn Satellite.obey(edit self, command: Command) -> List<Portion> {
+  // A portion is freed if the command has its receipt, and is otherwise left as it was.
+  claim every receipt in command.receipts { not @recorder.has(receipt.portion()) }
+  claim every portion, payload in old @recorder {
+    @recorder.get(portion) == payload
+      or any receipt in command.receipts { receipt.portion() == portion }
+  }
+
+  if @plan is not some(current) or current.number < command.plan.number { @plan = command.plan }
+
+  var freed = List<Portion>()
+  for receipt in command.receipts {
+    payload = @recorder.swap_remove(receipt.portion()) else continue
+    @used -= payload.size
+    freed.push(receipt.portion())
+  }
+
+  freed
+}
+
+pub fn Satellite.status(self) -> Status { Status { plan: @plan?.number, overflowed: @overflowed } }
+
+// The frames to send in a pass. Portions that aren't aboard are skipped.
+pub fn Satellite.transmit(self, pass: PassId) -> List<Frame> {
+  // What's sent is what was recorded.
+  claim every frame in result { @recorder.get(frame.portion) == frame.payload }
+
+  plan = @plan else return []
+  portions.expand(plan.assignments[pass])
+    .filter_map(portion => Frame(portion, try @recorder.get(portion)))
+}
