@@ -1,0 +1,55 @@
+// A ground station's rules. It holds each command for its pass, and repeats each report until the
+// planner acknowledges it.
+import ./messages { Command, Frame, Report, Status }
+import ./mission { PassId, Site }
+
+// The pause before a report is repeated doubles from the first of these to the second.
+const first_pause = 10
+const longest_pause = 3600
+
+type Unacknowledged { report: Frozen<Report>, pause: Int = first_pause }
+
+pub type Station {
+  round_trip: Int,
+  commands: Map<PassId, Command> = Map(),
+  catches: Map<PassId, Report> = Map(),  // For the passes that are open.
+  outbox: Map<PassId, Unacknowledged> = Map(),
+}
+
+pub data Sending { report: Frozen<Report>, repeat_after: Int }
+
+pub fn Station.new(site: Site) -> Station { Station { round_trip: 2 * site.longest_delay() } }
+
+pub fn Station.hold(edit self, command: Command) { @commands[command.plan.carrier] = command }
+
+// Starts to listen, and returns the command to send up, if it came in time.
+pub fn Station.open(edit self, pass: PassId) -> Command? {
+  @catches[pass] = Report { pass }
+  @commands.swap_remove(pass)
+}
+
+pub fn Station.hear_status(edit self, pass: PassId, status: Status) {
+  @catches[pass].status = status
+}
+
+// Returns false if the frame was damaged, and so was dropped.
+pub fn Station.hear_frame(edit self, pass: PassId, take frame: Frame) -> Bool {
+  if not frame.is_intact() { return false }
+  @catches[pass].frames.push(frame)
+  true
+}
+
+pub fn Station.close(edit self, pass: PassId) {
+  report = @catches.swap_remove(pass) else panic("a pass opens before it closes")
+  @outbox[pass] = Unacknowledged { report: Frozen.of(report) }
+}
+
+// Returns a closed pass's report to send now, or none once it has been acknowledged.
+pub fn Station.send_report(edit self, pass: PassId) -> Sending? {
+  edit waiting = @outbox.get(pass) else return none
+  sending = Sending { report: waiting.report, repeat_after: @round_trip + waiting.pause }
+  waiting.pause = min(2 * waiting.pause, longest_pause)
+  sending
+}
+
+pub fn Station.hear_acknowledgment(edit self, pass: PassId) { _ = @outbox.swap_remove(pass) }
