@@ -36,6 +36,18 @@ pub fn runs_of(portions: [Portion]) -> List<Run> {
   runs
 }
 
+// The runs of those of a file's `count` portions whose indexes pass the test.
+pub fn runs_where(file: FileId, count: Int, is_chosen: fn(Int) -> Bool) -> List<Run> {
+  var runs = List<Run>(), first = 0
+  for index in 0..=count {
+    if index < count and is_chosen(index) { continue }
+    if first < index { runs.push(Run { file, first, count: index - first }) }
+    first = index + 1
+  }
+
+  runs
+}
+
 pub fn split(contents: [u8], portion_bytes: PortionBytes) -> List<Payload> {
   contents.chunks(portion_bytes).map(chunk => Frozen.of(copy chunk))
 }

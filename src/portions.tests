@@ -23,3 +23,9 @@ test "a file's portions join up to the file" (contents: List<u8>, width: Width) 
 test "zeros are cut like any other file" (bytes: u8, width: Width) {
   expect zeros(bytes, width) == split(List.filled(bytes, u8(0)), width)
 }
+
+test "chosen indexes make the same runs as their portions" (choices: List<Bool>) {
+  chosen = expand([Run { file: 7, first: 0, count: choices.size }])
+    .filter(portion => choices[portion.index])
+  expect runs_where(7, choices.size, index => choices[index]) == runs_of(chosen)
+}

@@ -1,0 +1,114 @@
+// The planner's rules. It stores what the stations report, and makes a new plan for each uplink. It
+// knows the mission, but learns of weather and failures only from reports, or from their absence.
+import ./archive { Archive }
+import ./issued { Issued }
+import ./messages { Command, Plan, Report }
+import ./mission { Mission, PassId }
+import ./portions { Portion, Run }
+import ./schedule
+
+// A command is sent this many seconds before its cutoff, more than once in case a copy is lost.
+const send_leads = [30, 15, 0]
+
+// Even on its link's slowest day, the plan reaches a station before an uplink there, and that
+// uplink opens no later than any pass that the plan gives work.
+pub spec fn can_arrive_first(mission: Mission, plan: Plan) -> Bool {
+  carrier = mission.passes.get(plan.carrier) else return false
+  site = mission.sites.get(carrier.station) else return false
+  carrier.has_uplink
+    and plan.made_at + site.delay + site.jitter <= carrier.start
+    and every pass, runs in plan.assignments {
+      runs.is_empty()
+        or (mission.passes.get(pass) is some(window)
+          and pass >= plan.carrier
+          and window.start >= carrier.start)
+    }
+}
+
+pub spec fn fits_every_window(mission: Mission, plan: Plan) -> Bool {
+  every pass, runs in plan.assignments { schedule.fits(mission, pass, runs) }
+}
+
+pub type Planner {
+  mission: Mission,
+  pub readonly archive: Archive = Archive.new(),
+  history: List<Issued> = [],
+  reported: Set<PassId> = Set(),
+  overflowed: Set<Run> = Set(),
+}
+
+pub fn Planner.new(mission: Mission) -> Planner { Planner { mission } }
+
+// When to send a pass its command. The plan is made at the first of these times, which is late so
+// that it can use the most reports. There are none if the pass can't be given instructions.
+pub fn send_times(mission: Mission, pass: PassId) -> List<Int> {
+  if not mission.can_instruct(pass, 0) { return [] }
+  send_leads.map(lead => max(mission.cutoff(pass) - lead, 0))  // The run begins at 0.
+}
+
+// Stores a report's frames, and returns the portions that were new, or none if it's a repeat.
+pub fn Planner.hear_report(edit self, report: Report, now: Int) -> List<Portion>? {
+  if @reported.has(report.pass) { return none }
+  @reported.add(report.pass)
+  for edit entry in @history { entry.learn(report.pass, report.status) }
+  if report.status is some(status) { @overflowed.extend(status.overflowed) }
+
+  var stored = List<Portion>()
+  for frame in report.frames {
+    if @archive.store(frame.portion, frame.payload, now) { stored.push(frame.portion) }
+  }
+
+  stored
+}
+
+// Plans every pass from `carrier` on. Returns none if that pass couldn't take the plan up.
+pub fn Planner.revise(edit self, carrier: PassId, now: Int) -> Command? {
+  require 0 <= carrier < @mission.passes.size
+  claim (result is not none) == @mission.can_instruct(carrier, now)
+  claim if result is some(command) {
+    can_arrive_first(@mission, command.plan)
+      and fits_every_window(@mission, command.plan)
+      and command.plan.made_at == now
+      and every receipt in command.receipts { @archive.portions.has(receipt.portion()) }
+  }
+
+  if not @mission.can_instruct(carrier, now) { return none }
+  assignments = schedule.assign(@mission, carrier, @wanted(carrier, now))
+  plan = Frozen.of(Plan { number: @history.size + 1, made_at: now, carrier, assignments })
+  @history.push(Issued { plan, receipt_count: @archive.receipts.size })
+  Command { plan, receipts: @archive.receipts[issued.receipts_delivered(@history)..] }
+}
+
+// The planner stops counting on a pass whose report should have come by now.
+pub fn Planner.is_overdue(self, pass: PassId, now: Int) -> Bool {
+  not @reported.has(pass) and now > @mission.report_due(pass)
+}
+
+// Each file's portions that aren't stored, known to be lost, or expected from an earlier pass.
+fn Planner.wanted(self, carrier: PassId, now: Int) -> List<List<Run>> {
+  var is_wanted =
+    List.filled_by(@mission.files.size, file => List.filled(@mission.portion_count(file), true))
+  for receipt in @archive.receipts {
+    is_wanted[receipt.portion().file][receipt.portion().index] = false
+  }
+
+  for run in @overflowed.keys() + @expected_before(carrier, now) {
+    is_wanted[run.file][run.first..run.first + run.count].fill(false)
+  }
+
+  List.filled_by(
+    is_wanted.size,
+    file => portions.runs_where(file, is_wanted[file].size, index => is_wanted[file][index]),
+  )
+}
+
+fn Planner.expected_before(self, carrier: PassId, now: Int) -> List<Run> {
+  var expected = List<Run>()
+  for pass in 0..carrier {
+    if @reported.has(pass) or @is_overdue(pass, now) { continue }
+    plan = issued.plan_expected_in(@history, pass) else continue
+    expected.extend(plan.assignments[pass])
+  }
+
+  expected
+}

@@ -1,0 +1,83 @@
+import ./messages { Frame, Status }
+import ./mission { Pass }
+import ./samples { downlink, log_of, mission_of, run, uplink }
+
+// A planner for one log of ten portions, which has sent plan 1 to the first pass.
+fn started(passes: [Pass]) -> Planner {
+  var planner = Planner(mission_of([log_of(10)], passes))
+  expect planner.revise(0, 0) is not none
+  planner
+}
+
+fn Planner.assigns(edit self, carrier: PassId, now: Int) -> List<Run> {
+  (@revise(carrier, now) else panic("the pass can be instructed")).plan.assignments[carrier]
+}
+
+fn Planner.releases(edit self, carrier: PassId, now: Int) -> List<Run> {
+  command = @revise(carrier, now) else panic("the pass can be instructed")
+  portions.runs_of(command.receipts.map(receipt => receipt.portion()))
+}
+
+fn report(pass: PassId, plan: Int, caught: [Run]) -> Report {
+  Report {
+    pass,
+    status: Status { plan },
+    frames: portions.expand(caught).map(portion => Frame(portion, Frozen.of([0]))),
+  }
+}
+
+test "there's no plan for a pass that has no uplink, or that it couldn't reach" {
+  mission = mission_of(
+    [log_of(1)],
+    [uplink(25), downlink(100), uplink(249, station: 1), uplink(300, station: 1)],
+  )
+  expect [0, 1, 2, 3].map(pass => send_times(mission, pass)) == [[0, 5, 20], [], [], [20, 35, 50]]
+  var planner = Planner(mission)
+  expect planner.revise(1, 0) is none
+    and planner.revise(2, 0) is none
+    and planner.revise(3, 51) is none
+  expect planner.revise(3, 50)?.plan.assignments == [[], [], [], [run(0, 0, 1)]]
+}
+
+test "a portion that a station missed moves to a later pass" {
+  var planner = started([uplink(100), uplink(1000, station: 1)])
+  expect planner.hear_report(report(0, 1, [run(0, 1, 1)]), 115) == [Portion { file: 0, index: 1 }]
+  expect planner.hear_report(report(0, 1, [run(0, 1, 1)]), 116) is none
+  expect planner.assigns(1, 720) == [run(0, 0, 1), run(0, 2, 1)]
+}
+
+test "a pass is counted on until its report is overdue" {
+  var patient = started([uplink(300, station: 1), uplink(1000)])
+  var impatient = copy patient
+  expect patient.assigns(1, 560) == [run(0, 2, 2)]
+  expect impatient.assigns(1, 561) == [run(0, 0, 2)]
+}
+
+test "after a failed uplink, it counts on what the older plan says" {
+  var planner = started([uplink(100), uplink(200), downlink(390), uplink(400)])
+  _ = planner.hear_report(report(0, 1, []), 115)
+  expect planner.assigns(1, 165) == [run(0, 0, 2)]
+  _ = planner.hear_report(report(1, 1, []), 215)
+
+  // Pass 2 will send portions 4 and 5 by plan 1, and not 2 and 3 by plan 2.
+  expect planner.wanted(3, 365) == [[run(0, 0, 4), run(0, 6, 4)]]
+}
+
+test "receipts are repeated until a command that had them is known to be aboard" {
+  var planner = started([uplink(100), uplink(200), uplink(300), uplink(400)])
+  _ = planner.hear_report(report(0, 1, [run(0, 0, 2)]), 115)
+  expect planner.releases(1, 165) == [run(0, 0, 2)]
+  _ = planner.hear_report(report(1, 1, [run(0, 2, 1)]), 215)
+  expect planner.releases(2, 265) == [run(0, 0, 3)]
+  _ = planner.hear_report(report(2, 3, [run(0, 3, 2)]), 315)
+  expect planner.releases(3, 365) == [run(0, 3, 2)]
+}
+
+test "it stops asking for what the recorder had no room for" {
+  var planner = started([uplink(100), uplink(200)])
+  _ = planner.hear_report(
+    Report { pass: 0, status: Status { plan: 1, overflowed: [run(0, 1, 9)] } },
+    115,
+  )
+  expect planner.assigns(1, 165) == [run(0, 0, 1)]
+}
