@@ -1,0 +1,95 @@
+// The simulated world between the nodes: the ground links, and the radio during a pass.
+import random
+import ./messages { Frame }
+import ./mission { Mission, Pass, PassId, Seconds, StationId }
+
+pub type Percent = Int where 0 <= it <= 100
+
+// A link that lost everything would have its station repeat a report forever.
+pub type LinkLoss = Int where 0 <= it <= 99
+
+pub type Trouble =
+  | weather(Percent)  // Garbles this share of what's sent by radio.
+  | equipment         // The station's radio is off.
+  | link              // The station is cut off from the planner.
+
+pub data Fault { trouble: Trouble, start: Seconds, end: Seconds }
+
+// What goes wrong at one station. No node can see this.
+pub data Conditions { loss: LinkLoss = 0, duplication: Percent = 0, faults: List<Fault> = [] }
+
+pub type Network { conditions: List<Conditions>, rng: random.Rng }
+
+type Signal = clear | garbled | silent
+
+// `conditions` has an entry for each station.
+pub fn Network.new(conditions: [Conditions], seed: Int) -> Network {
+  Network { conditions, rng: random.new(seed) }
+}
+
+// The times at which a message between a station and the planner arrives: never, once or twice.
+pub fn Network.arrivals(edit self, mission: Mission, station: StationId, now: Int) -> List<Int> {
+  site = mission.sites[station]
+  copies = if happens(edit @rng, @conditions[station].duplication) { 2 } else { 1 }
+  var times = List<Int>()
+  for _ in 0..copies {
+    arrival = now + site.delay + @rng.below(site.jitter + 1)
+    is_cut = @is_cut_off(station, now) or @is_cut_off(station, arrival)
+    if not is_cut and not happens(edit @rng, @conditions[station].loss) { times.push(arrival) }
+  }
+
+  times
+}
+
+fn Network.is_cut_off(self, station: StationId, now: Int) -> Bool {
+  @conditions[station].faults.any(fault => fault.trouble is :link and fault.overlaps(now, now + 1))
+}
+
+// Whether a command or a status that's sent by radio in this second gets through.
+pub fn Network.is_heard(edit self, station: StationId, now: Int) -> Bool {
+  signal(edit @rng, @conditions[station].faults, now, now + 1) is :clear
+}
+
+// What reaches the station of frames that are sent back to back from the start of a pass.
+pub fn Network.downlink(edit self, mission: Mission, pass: PassId, frames: [Frame]) -> List<Frame> {
+  Pass { station, start, end, bytes_per_second, .. } = mission.passes[pass]
+  faults = @conditions[station].faults.filter(fault => fault.overlaps(start, end))
+  var received = List<Frame>()
+  for slot, frame in frames {
+    from = start + slot * mission.portion_bytes / bytes_per_second
+    until = start + ((slot + 1) * mission.portion_bytes).ceil_div(bytes_per_second)
+    if until > end { panic("no pass is assigned more than its window can carry") }
+    match signal(edit @rng, faults, from, until) {
+      :clear => received.push(frame)
+      :garbled => received.push(garble(edit @rng, frame))
+      :silent => {}
+    }
+  }
+
+  received
+}
+
+fn signal(edit rng: random.Rng, faults: [Fault], from: Int, until: Int) -> Signal {
+  var quality = Signal.clear
+  for fault in faults {
+    if not fault.overlaps(from, until) { continue }
+    match fault.trouble {
+      :weather(loss) => if happens(edit rng, loss) { quality = :garbled }
+      :equipment => return :silent
+      :link => {}
+    }
+  }
+
+  quality
+}
+
+fn garble(edit rng: random.Rng, frame: Frame) -> Frame {
+  var bytes = copy frame.payload.value
+  at = rng.below(bytes.size)
+  bytes[at] = ~bytes[at]
+  Frame { ..frame, payload: Frozen.of(bytes) }
+}
+
+fn Fault.overlaps(self, from: Int, until: Int) -> Bool { @start < until and from < @end }
+
+fn happens(edit rng: random.Rng, percent: Percent) -> Bool { rng.below(100) < percent }

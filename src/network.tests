@@ -1,0 +1,46 @@
+import ./portions { Portion }
+import ./samples { downlink, mission_of }
+
+// Its one pass sends a frame from 100 to 105, and another from 105 to 110.
+fn sample() -> Mission { mission_of([], [downlink(100)]) }
+
+fn under(conditions: Conditions) -> Network { Network([conditions, conditions], 1) }
+
+fn during(trouble: Trouble, start: Int, end: Int) -> Network {
+  under(Conditions { faults: [Fault { trouble, start, end }] })
+}
+
+// Each frame that arrives, and whether it's intact.
+fn received(take network: Network) -> List<(Int, Bool)> {
+  frames = [0, 1].map(index => Frame(Portion { file: 0, index }, Frozen.of([1, 2, 3])))
+  network.downlink(sample(), 0, frames).map(frame => (frame.portion.index, frame.is_intact()))
+}
+
+test "a message takes the delay, and up to the jitter more" {
+  var network = under(Conditions {})
+  times = List.filled_by(1000, _ => network.arrivals(sample(), 1, 1000)).flat_map(each => each)
+  expect times.size == 1000 and times.min() == 1200 and times.max() == 1250
+}
+
+test "a link loses and repeats messages" {
+  var network = under(Conditions { loss: 50, duplication: 50 })
+  counts = List.filled_by(100, _ => Int(network.arrivals(sample(), 0, 0).size))
+  expect Set.of(counts) == Set.of([0, 1, 2])
+}
+
+test "a cut link loses what leaves or arrives meanwhile" {
+  var network = during(:link, 100, 200)
+  expect [94, 95, 199, 200].map(now => network.arrivals(sample(), 0, now)) == [[99], [], [], [205]]
+}
+
+test "a fault spoils just the frames that it touches" {
+  expect received(during(:equipment, 0, 105)) == [(1, true)]
+  expect received(during(:equipment, 104, 106)) == []
+  expect received(during(:weather(100), 105, 200)) == [(0, true), (1, false)]
+  expect received(during(each(:weather(0), :link), 0, 200)) == [(0, true), (1, true)]
+}
+
+test "weather and equipment stop commands too" {
+  var network = during(each(:equipment, :weather(100)), 100, 101)
+  expect [99, 100, 101].map(now => network.is_heard(0, now)) == [true, false, true]
+}
