@@ -1,0 +1,156 @@
+// Reads a scenario from JSON. README.md describes the format.
+import json { Json }
+import ./mission { ByteCount, LogFile, Mission, Pass, PortionBytes, Rate, Seconds, Site }
+import ./network { Conditions, Fault, LinkLoss, Percent, Trouble }
+import ./portions { Payload }
+
+pub data Scenario {
+  mission: Mission,
+  conditions: List<Conditions>,  // By station.
+  logs: List<List<Payload>>,     // By file.
+}
+
+pub data Invalid { message: Text }
+
+type Name = Text where is_name(it), "must be a printable name with no slash"
+
+data Document {
+  portion_bytes: PortionBytes,
+  recorder_bytes: ByteCount,
+  files: List<FileEntry>,
+  stations: List<StationEntry>,
+  passes: List<PassEntry>,
+  faults: List<FaultEntry> = [],
+}
+
+Document is Json
+
+data FileEntry {
+  name: Name,
+  bytes: ByteCount?,
+  priority: Int = 0,
+  recorded_at: Seconds = 0,
+  deadline: Seconds?,
+}
+
+data StationEntry {
+  name: Name,
+  delay: Seconds = 0,
+  jitter: Seconds = 0,
+  loss_percent: LinkLoss = 0,
+  duplicate_percent: Percent = 0,
+}
+
+data PassEntry {
+  station: Name,
+  start: Seconds,
+  end: Seconds,
+  bytes_per_second: Rate,
+  uplink: Bool = false,
+} where start < end, "must end after it starts"
+
+type FaultKind = weather | equipment | link
+
+data FaultEntry {
+  station: Name,
+  kind: FaultKind,
+  start: Seconds,
+  end: Seconds,
+  loss_percent: Percent?,
+} where start < end, "must end after it starts"
+
+// `read_log` is asked for the contents of each file whose size isn't given.
+pub fn parse<E>(source: [u8], read_log: fn(Str) -> List<u8> fails E) -> Scenario {
+  document = json.decode_strict<Document>(source) catch e { fail Invalid { message: "{e}" } }
+  _ = positions(document.files.map(file => file.name), "files")
+  station_ids = positions(document.stations.map(station => station.name), "stations")
+  passes = document.ordered_passes(station_ids)
+  conditions = document.conditions(station_ids)
+  sites = document.stations.map(entry => Site {
+    name: entry.name,
+    delay: entry.delay,
+    jitter: entry.jitter,
+  })
+
+  Document { portion_bytes, recorder_bytes, .. } = document
+  var files = List<LogFile>(), logs = List<List<Payload>>()
+  for entry in document.files {
+    FileEntry { name, priority, recorded_at, deadline, .. } = entry
+    log = match entry.bytes {
+      some(bytes) => portions.zeros(bytes, portion_bytes)
+      none => portions.split(read_log(name), portion_bytes)
+    }
+
+    files.push(LogFile {
+      name,
+      bytes: log.sum(payload => payload.size),
+      priority,
+      recorded_at,
+      deadline,
+    })
+
+    logs.push(log)
+  }
+
+  Scenario {
+    mission: Mission { portion_bytes, recorder_bytes, files, sites, passes },
+    conditions,
+    logs,
+  }
+}
+
+// Of passes that open together, uplinks come first, so that the others can follow the new plan.
+fn Document.ordered_passes(self, station_ids: Map<Text, Int>) -> List<Pass> {
+  passes = @passes.map(entry => Pass {
+    station: station_id(station_ids, entry.station),
+    start: entry.start,
+    end: entry.end,
+    bytes_per_second: entry.bytes_per_second,
+    has_uplink: entry.uplink,
+  })
+
+  passes.sorted_by(pass => (pass.start, not pass.has_uplink))
+}
+
+fn Document.conditions(self, station_ids: Map<Text, Int>) -> List<Conditions> {
+  var conditions = @stations.map(entry => Conditions {
+    loss: entry.loss_percent,
+    duplication: entry.duplicate_percent,
+  })
+
+  for entry in @faults {
+    fault = Fault { trouble: entry.trouble(), start: entry.start, end: entry.end }
+    conditions[station_id(station_ids, entry.station)].faults.push(fault)
+  }
+
+  conditions
+}
+
+fn FaultEntry.trouble(self) -> Trouble {
+  match (@kind, @loss_percent) {
+    (:weather, loss) => :weather(loss else 100)
+    (:equipment, none) => :equipment
+    (:link, none) => :link
+    (_, some(_)) => fail Invalid { message: "only a weather fault has a loss_percent" }
+  }
+}
+
+fn positions(names: [Name], plural: Str) -> Map<Text, Int> {
+  var found = Map<Text, Int>()
+  for position, name in names {
+    if found.has(name) { fail Invalid { message: "two {plural} are named {name}" } }
+    found[name] = position
+  }
+
+  found
+}
+
+fn station_id(station_ids: Map<Text, Int>, name: Str) -> Int {
+  station_ids.get(name) else fail Invalid { message: "no station is named {name}" }
+}
+
+fn is_name(text: Str) -> Bool {
+  text is not ("" | "." | "..")
+    and not text.has('/')
+    and not text.char_list().any(c => c < ' ' or c.is_unsafe_to_print())
+}

@@ -1,0 +1,69 @@
+const valid = `
+  {
+    "portion_bytes": 4, "recorder_bytes": 100,
+    "files": [{"name": "a", "bytes": 5, "priority": 2, "recorded_at": 3, "deadline": 90},
+      {"name": "b"}],
+    "stations": [{"name": "north"},
+      {"name": "south", "delay": 7, "jitter": 8, "loss_percent": 9, "duplicate_percent": 6}],
+    "passes": [
+      {"station": "north", "start": 50, "end": 60, "bytes_per_second": 1},
+      {"station": "south", "start": 50, "end": 70, "bytes_per_second": 2, "uplink": true},
+      {"station": "north", "start": 10, "end": 20, "bytes_per_second": 3}],
+    "faults": [{"station": "south", "kind": "weather", "start": 0, "end": 55, "loss_percent": 40}]
+  }
+  `
+
+fn parsed(source: [u8]) -> Scenario { parse(source, name => concat(["log {name}"])) }
+
+fn complaint(original: Str, replacement: Str) -> Text {
+  _ = parsed(valid.replace(original, replacement)) catch e { return e.message }
+  "accepted"
+}
+
+test "every field is read, and passes are put in order" {
+  expect parsed(valid) == Scenario {
+    mission: Mission {
+      portion_bytes: 4,
+      recorder_bytes: 100,
+      files: [
+        LogFile { name: "a", bytes: 5, priority: 2, recorded_at: 3, deadline: 90 },
+        LogFile { name: "b", bytes: 5 },
+      ],
+      sites: [Site { name: "north" }, Site { name: "south", delay: 7, jitter: 8 }],
+      passes: [
+        Pass { station: 0, start: 10, end: 20, bytes_per_second: 3 },
+        Pass { station: 1, start: 50, end: 70, bytes_per_second: 2, has_uplink: true },
+        Pass { station: 0, start: 50, end: 60, bytes_per_second: 1 },
+      ],
+    },
+    conditions: [
+      Conditions {},
+      Conditions {
+        loss: 9,
+        duplication: 6,
+        faults: [Fault { trouble: :weather(40), start: 0, end: 55 }],
+      },
+    ],
+    logs: [portions.zeros(5, 4), portions.split("log b", 4)],
+  }
+}
+
+test "mistakes are named" {
+  expect complaint(`"b"`, `"a"`) == "two files are named a"
+  expect complaint("south", "north") == "two stations are named north"
+  expect complaint(`"name": "north"`, `"name": "west"`) == "no station is named north"
+  expect complaint("weather", "link") == "only a weather fault has a loss_percent"
+  expect complaint(`"end": 60`, `"end": 50`) == `"passes[0]": must end after it starts`
+  expect complaint(`"b"`, each(`"../b"`, `".."`, `""`, `"b\n"`))
+    == `"files[1].name": must be a printable name with no slash`
+  expect complaint(`"loss_percent": 9`, `"loss_percent": 100`)
+    == `"stations[1].loss_percent": must be 0 to 99`
+  expect complaint("uplink", "uplnk").contains("uplnk")
+}
+
+test "a damaged scenario is read or refused, with no panic" (position: u16, new_byte: u8?) {
+  var source = copy valid.bytes
+  index = Int(position) % source.size
+  if new_byte is some(byte) { source[index] = byte } else { source.truncate(index) }
+  _ = parsed(source) catch e { expect not e.message.is_empty() }
+}
