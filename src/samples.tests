@@ -1,8 +1,11 @@
-// Small missions for the nodes' tests. A portion is 10 bytes.
+// Small missions for the tests.
+import random
 import ./mission { LogFile, Mission, Pass, Site }
+import ./network { Conditions, Fault, Trouble }
 import ./portions { Run }
+import ./scenario { Scenario }
 
-// Station 0 is 5 seconds from the planner, and station 1 is 250.
+// A portion is 10 bytes. Station 0 is 5 seconds from the planner, and station 1 is 250.
 pub fn mission_of(files: [LogFile], passes: [Pass]) -> Mission {
   sites: List<Site> = [
     Site { name: "near", delay: 5 },
@@ -23,3 +26,47 @@ pub fn uplink(start: Int, station: Int = 0) -> Pass {
 }
 
 pub fn run(file: Int, first: Int, count: Int) -> Run { Run { file, first, count } }
+
+// A busy scenario whose passes and faults are over by 1,000 seconds. Its times are multiples of
+// ten, so that many things happen at once.
+pub fn random_scenario(seed: Int) -> Scenario {
+  var rng = random.new(seed)
+  files = List.filled_by(rng.below(6), file => LogFile {
+    name: "log{file}",
+    bytes: rng.below(150),
+    priority: rng.below(3),
+    recorded_at: if rng.chance(0.5) { 0 } else { 10 * rng.below(60) },
+    deadline: if rng.chance(0.5) { none } else { 10 * rng.below(80) },
+  })
+
+  sites = List.filled_by(3, site => Site {
+    name: "site{site}",
+    delay: 10 * rng.below(4).pow(2),
+    jitter: 20 * rng.below(3),
+  })
+
+  starts = List.filled_by(rng.below(20), _ => 10 * rng.below(70)).sorted()
+  passes = starts.map(start => Pass {
+    station: rng.below(3),
+    start,
+    end: start + 10 * (1 + rng.below(3)),
+    bytes_per_second: 1 + rng.below(3),
+    has_uplink: rng.chance(0.6),
+  })
+
+  Scenario {
+    mission: Mission { portion_bytes: 12, recorder_bytes: rng.below(500), files, sites, passes },
+    conditions: sites.map(_ => random_conditions(edit rng)),
+    logs: files.map(file => portions.split(rng.bytes(file.bytes), 12)),
+  }
+}
+
+fn random_conditions(edit rng: random.Rng) -> Conditions {
+  troubles: List<Trouble> = [:weather(40), :weather(100), :equipment, :link]
+  faults = List.filled_by(rng.below(4), _ => {
+    start = 10 * rng.below(70)
+    Fault { trouble: troubles[rng.below(4)], start, end: start + 10 * (1 + rng.below(25)) }
+  })
+
+  Conditions { loss: 30 * rng.below(3), duplication: 50 * rng.below(2), faults }
+}

@@ -1,0 +1,210 @@
+// Runs the nodes against the simulated network, and keeps a journal of what an observer would see.
+// It only keeps time and carries messages. The nodes make every decision.
+import ./archive { Archive }
+import ./messages { Command, Plan, Report }
+import ./mission { FileId, Mission, PassId }
+import ./network { Network }
+import ./planner { Planner }
+import ./portions { Payload, Portion, Run }
+import ./satellite { Satellite }
+import ./scenario { Scenario }
+import ./station { Station }
+
+// What came of a pass's uplink. The numbers are plans'.
+pub type Uplink = unavailable | no_command | spoiled(Int) | delivered(Int)
+
+pub data Contact {
+  pass: PassId,
+  uplink: Uplink,
+  freed: List<Run>,
+  plan: Int?,  // The one that the satellite followed.
+  sent: List<Run>,
+  caught: List<Run>,
+}
+
+pub type Event =
+  | recorded(file: FileId, kept: Int)
+  | planned(plan: Frozen<Plan>, overdue: List<PassId>)
+  | contact(Contact)
+  | reported(pass: PassId, stored: List<Run>)
+
+pub data Entry { at: Int, event: Event }
+
+pub data Outcome { journal: List<Entry>, archive: Archive, satellite: Satellite, peak_used: Int }
+
+type Message = command(Frozen<Command>) | report(Frozen<Report>) | acknowledgment
+
+type Action =
+  | record(FileId)
+  | close(PassId)
+  | send_report(PassId)
+  | deliver(PassId, Message)
+  | revise(PassId)
+  | send_command(PassId, Frozen<Command>)
+  | open(PassId)
+
+// Within one second, news travels before plans are made, and plans before passes open.
+table phase(action: Action) -> Int {
+  :record(_) or :close(_) or :send_report(_) or :deliver(_, _) => 0
+  :revise(_) or :send_command(_, _) => 1
+  :open(_)                          => 2
+}
+
+data Scheduled { at: Int, sequence: Int, action: Action }
+
+fn is_sooner(a: Scheduled, b: Scheduled) -> Bool {
+  (a.at, phase(a.action), a.sequence) < (b.at, phase(b.action), b.sequence)
+}
+
+type World {
+  mission: Mission,
+  logs: List<List<Payload>>,
+  planner: Planner,
+  stations: List<Station>,
+  satellite: Satellite,
+  network: Network,
+  now: Int = 0,
+  agenda: Heap<Scheduled> = Heap(),
+  next_sequence: Int = 0,
+  journal: List<Entry> = [],
+  peak_used: Int = 0,
+}
+
+// Runs until every pass is over and every report is acknowledged.
+pub fn run(scenario: Scenario, seed: Int) -> Outcome {
+  var world = World(scenario, seed)
+  while world.agenda.pop(is_sooner) is some(next) {
+    world.now = next.at
+    world.perform(next.action)
+    world.peak_used = max(world.peak_used, world.satellite.used)
+  }
+
+  Outcome {
+    journal: world.journal,
+    archive: world.planner.archive,
+    satellite: world.satellite,
+    peak_used: world.peak_used,
+  }
+}
+
+fn World.new(scenario: Scenario, seed: Int) -> World {
+  mission = scenario.mission
+  var world = World {
+    mission,
+    logs: scenario.logs,
+    planner: Planner(mission),
+    stations: mission.sites.map(site => Station(site)),
+    satellite: Satellite(mission.recorder_bytes),
+    network: Network(scenario.conditions, seed),
+  }
+
+  for file, log in mission.files { world.schedule(log.recorded_at, :record(file)) }
+  for pass, window in mission.passes {
+    if planner.send_times(mission, pass).first() is some(at) { world.schedule(at, :revise(pass)) }
+    world.schedule(window.start, :open(pass))
+    world.schedule(window.end, :close(pass))
+  }
+
+  world
+}
+
+fn World.perform(edit self, action: Action) {
+  match action {
+    :record(file) => {
+      kept = @satellite.record(file, @logs[file])
+      @note(:recorded(file, kept))
+    }
+    :revise(pass) => @revise(pass)
+    :send_command(pass, command) => @send(pass, :command(command))
+    :open(pass) => @fly(pass)
+    :close(pass) => {
+      @station_of(pass).close(pass)
+      @send_report(pass)
+    }
+    :send_report(pass) => @send_report(pass)
+    :deliver(pass, message) => @deliver(pass, message)
+  }
+}
+
+fn World.revise(edit self, carrier: PassId) {
+  command = Frozen.of(@planner.revise(carrier, @now) else panic("send times are before the cutoff"))
+  overdue = List.filled_by(carrier, pass => pass).filter(pass => @planner.is_overdue(pass, @now))
+  @note(:planned(command.plan, overdue))
+  for at in planner.send_times(@mission, carrier) { @schedule(at, :send_command(carrier, command)) }
+}
+
+fn World.send_report(edit self, pass: PassId) {
+  sending = @station_of(pass).send_report(pass) else return
+  @send(pass, :report(sending.report))
+  @schedule(@now + sending.repeat_after, :send_report(pass))
+}
+
+fn World.deliver(edit self, pass: PassId, message: Message) {
+  match message {
+    :command(command) => @station_of(pass).hold(command)
+    :acknowledgment => @station_of(pass).hear_acknowledgment(pass)
+    :report(report) => {
+      if @planner.hear_report(report, @now) is some(stored) {
+        @note(:reported(pass, portions.runs_of(stored)))
+      }
+
+      @send(pass, :acknowledgment)
+    }
+  }
+}
+
+// Plays a whole pass as it opens. The satellite settles then what it'll send, and the station tells
+// nobody until it closes.
+fn World.fly(edit self, pass: PassId) {
+  window = @mission.passes[pass]
+  command = @station_of(pass).open(pass)
+  (uplink, freed) = @send_up(pass, command)
+
+  frames = @satellite.transmit(pass)
+  var caught = List<Portion>()
+  for frame in @network.downlink(@mission, pass, frames) {
+    if @station_of(pass).hear_frame(pass, frame) { caught.push(frame.portion) }
+  }
+
+  // The status goes down with every frame, and by itself in the first and last seconds.
+  if not caught.is_empty()
+      or @network.is_heard(window.station, window.start)
+      or @network.is_heard(window.station, window.end - 1) {
+    status = @satellite.status()
+    @station_of(pass).hear_status(pass, status)
+  }
+
+  @note(:contact(Contact {
+    pass,
+    uplink,
+    freed: portions.runs_of(freed.sorted()),
+    plan: @satellite.status().plan,
+    sent: portions.runs_of(frames.map(frame => frame.portion)),
+    caught: portions.runs_of(caught),
+  }))
+}
+
+// Also returns the portions that the command freed.
+fn World.send_up(edit self, pass: PassId, held: Command?) -> (Uplink, List<Portion>) {
+  window = @mission.passes[pass]
+  if not window.has_uplink { return (:unavailable, []) }
+  command = held else return (:no_command, [])
+  if not @network.is_heard(window.station, @now) { return (:spoiled(command.plan.number), []) }
+  (:delivered(command.plan.number), @satellite.obey(command))
+}
+
+// Puts a message, going either way, on the link between the planner and the pass's station.
+fn World.send(edit self, pass: PassId, message: Message) {
+  for at in @network.arrivals(@mission, @mission.passes[pass].station, @now) {
+    @schedule(at, :deliver(pass, message))
+  }
+}
+
+fn World.station_of(self, pass: PassId) -> edit Station { @stations[@mission.passes[pass].station] }
+
+fn World.schedule(edit self, at: Int, take action: Action) {
+  @agenda.push(Scheduled { at, sequence: @next_sequence, action }, is_sooner)
+  @next_sequence += 1
+}
+
+fn World.note(edit self, take event: Event) { @journal.push(Entry { at: @now, event }) }

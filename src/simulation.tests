@@ -1,0 +1,111 @@
+// Checks the rules in NOTES.md on whole runs, from the journal alone.
+import ./mission { Pass }
+import ./network { Conditions, Fault }
+import ./samples { downlink, log_of, mission_of, random_scenario, uplink }
+
+fn Outcome.contacts(self) -> List<Contact> {
+  @journal.filter_map(entry => if entry.event is :contact(contact) { contact } else { none })
+}
+
+fn four_portions(passes: [Pass], near_faults: [Fault]) -> Outcome {
+  conditions: List<Conditions> = [Conditions { faults: near_faults }, Conditions {}]
+  run(
+    Scenario {
+      mission: mission_of([log_of(4)], passes),
+      conditions,
+      logs: [portions.zeros(40, 10)],
+    },
+    1,
+  )
+}
+
+fn Outcome.indexes_sent(self) -> List<List<Int>> {
+  @contacts().map(contact => portions.expand(contact.sent).map(portion => portion.index))
+}
+
+test "a spoiled pass's portions move to the next station that can be told in time" {
+  passes = [
+    uplink(100),
+    downlink(200),
+    downlink(300),
+    uplink(400, station: 1),
+    uplink(600, station: 1),
+  ]
+  outcome = four_portions(passes, [
+    Fault { trouble: each(:weather(100), :equipment), start: 200, end: 210 },
+  ])
+  expect outcome.indexes_sent() == [[0, 1], [2, 3], [], [], [2, 3]]
+  expect outcome.archive.portions.size == 4
+}
+
+test "a report that's held up causes duplicates, and frees nothing" {
+  outcome = four_portions(
+    [uplink(100), uplink(600, station: 1)],
+    [Fault { trouble: :link, start: 101, end: 900 }],
+  )
+  expect outcome.indexes_sent() == [[0, 1], [0, 1]]
+  expect outcome.satellite.used == 40
+}
+
+test "each recorded portion is always aboard or archived, with its own bytes" {
+  for seed in 0..1000 {
+    scenario = random_scenario(seed)
+    outcome = run(scenario, seed)
+    var aboard = Set<Portion>(), archived = Set<Portion>()
+    for entry in outcome.journal {
+      match entry.event {
+        :recorded(file, kept) =>
+          aboard.extend(portions.expand([Run { file, first: 0, count: kept }]))
+        :reported(_, stored) => archived.extend(portions.expand(stored))
+        :contact(contact) => for portion in portions.expand(contact.freed) {
+          expect archived.has(portion) and scenario.mission.passes[contact.pass].has_uplink
+          expect aboard.swap_remove(portion)
+        }
+        :planned(_, _) => {}
+      }
+
+      used = aboard.keys().sum(portion => scenario.logs[portion.file][portion.index].size)
+      expect used <= outcome.peak_used <= scenario.mission.recorder_bytes
+    }
+
+    expect Set.of(outcome.satellite.recorder.keys()) == aboard
+    expect Set.of(outcome.archive.portions.keys()) == archived
+    for portion, stored in outcome.archive.portions {
+      expect stored.payload == scenario.logs[portion.file][portion.index]
+    }
+
+    // Whatever a station caught gets to the archive in the end.
+    expect Set.of(outcome.contacts().flat_map(contact => portions.expand(contact.caught)))
+      == archived
+  }
+}
+
+test "with no faults, every plan arrives, and no portion is sent twice" {
+  for seed in 0..1000 {
+    scenario = Scenario { ..random_scenario(seed), conditions: List.filled(3, Conditions {}) }
+    outcome = run(scenario, seed)
+    contacts = outcome.contacts()
+    for entry in outcome.journal {
+      :planned(plan, overdue) = entry.event else continue
+      expect contacts[plan.carrier].uplink == :delivered(plan.number) and overdue.is_empty()
+    }
+
+    sent = contacts.flat_map(contact => portions.expand(contact.sent))
+    expect Set.of(sent).size == sent.size
+  }
+}
+
+test "after any trouble, one good pass gets all that's left, and the next empties the recorder" {
+  for seed in 0..1000 {
+    var scenario = random_scenario(seed)
+    for edit conditions in scenario.conditions { conditions.loss = 0 }
+    good_passes = [10_000, 11_000].map(start => Pass { ..uplink(start), bytes_per_second: 100 })
+    scenario.mission = Mission { ..scenario.mission, passes: scenario.mission.passes + good_passes }
+    expect run(scenario, seed).satellite.recorder.is_empty()
+  }
+}
+
+test "a seed repeats its run" (seed: Int) {
+  scenario = random_scenario(seed)
+  expect run(scenario, seed).journal == run(scenario, seed).journal
+}
