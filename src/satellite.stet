@@ -9,7 +9,7 @@ pub type Satellite {
   pub readonly recorder: Map<Portion, Payload> = Map(),
   pub readonly used: Int = 0,
   plan: Frozen<Plan>? = none,
-  overflowed: List<Run> = [],
+  pub readonly overflowed: List<Run> = [],
 }
   // The recorder never holds more than it has room for.
   claim @used == @recorder.values().sum(payload => payload.size) and @used <= @capacity

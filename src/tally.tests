@@ -1,0 +1,50 @@
+import ./mission { LogFile }
+import ./network { Conditions, Fault }
+import ./samples { downlink, log_of, mission_of, random_scenario, run, uplink }
+import ./scenario { Scenario }
+
+fn outcome_of(mission: Mission, faults: [Fault] = []) -> Outcome {
+  logs = mission.files.map(file => portions.zeros(file.bytes, 10))
+  simulation.run(Scenario { mission, conditions: [Conditions { faults }, Conditions {}], logs }, 1)
+}
+
+test "one file can meet every fate" {
+  logs = [LogFile { ..log_of(6), deadline: 115 }]
+  mission = Mission { ..mission_of(logs, [uplink(100), downlink(200)]), recorder_bytes: 50 }
+  expect files(mission, outcome_of(mission)) == [
+    FileTally {
+      file: 0,
+      fates: [:in_time, :in_time, :late, :late, :aboard, :overflowed],
+      last_stored_at: 215,
+    },
+  ]
+}
+
+test "sending a lost portion again is a retry, and a caught one a duplicate" {
+  mission = mission_of([log_of(2)], [uplink(100), uplink(600, station: 1)])
+  faults = [
+    Fault { trouble: :equipment, start: 105, end: 110 },
+    Fault { trouble: :link, start: 101, end: 900 },
+  ]
+  expect traffic(outcome_of(mission, faults))
+    == Traffic { sent: 4, retries: 1, duplicates: [Duplicates { pass: 1, runs: [run(0, 0, 1)] }] }
+}
+
+test "a portion is called in time or late by when its report came" {
+  for seed in 0..500 {
+    scenario = random_scenario(seed)
+    outcome = simulation.run(scenario, seed)
+    var expected = scenario.logs.map(log => List.filled(log.size, Fate.overflowed))
+    for entry in outcome.journal {
+      if entry.event is :recorded(file, kept) { expected[file][..kept].fill(:aboard) }
+      :reported(_, stored) = entry.event else continue
+      for portion in portions.expand(stored) {
+        is_late =
+          scenario.mission.files[portion.file].deadline is some(deadline) and deadline < entry.at
+        expected[portion.file][portion.index] = if is_late { :late } else { :in_time }
+      }
+    }
+
+    expect files(scenario.mission, outcome).map(tally => tally.fates) == expected
+  }
+}
