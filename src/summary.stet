@@ -1,0 +1,75 @@
+// Sums a run up: the files, the duplicates, the missed deadlines and the recorder.
+import unicode
+import ./mission { Mission }
+import ./portions
+import ./simulation { Outcome }
+import ./tally { Fate, FileTally, Traffic }
+import ./wording { pass_name, portion_count, portion_list }
+
+pub fn sections(mission: Mission, outcome: Outcome, files: [FileTally]) -> List<Text> {
+  traffic = tally.traffic(outcome)
+  short = files.filter(file => not file.is_in_time())
+  [
+    section("Files", file_table(mission, files)),
+    section(
+      "Duplicate transmissions",
+      traffic.duplicates.map(
+        each => "{pass_name(mission, each.pass)}: {portion_list(mission, each.runs)}"
+      ),
+    ),
+    section("Late or missing data", short.flat_map(file => shortfall_lines(mission, file))),
+    section("Totals", total_lines(outcome, traffic)),
+  ]
+}
+
+pub fn section(title: Str, lines: [Text]) -> Text {
+  if lines.is_empty() { return "{title}\n  none\n" }
+  "{title}\n{lines.map(line => "  {line}\n").join("")}"
+}
+
+fn file_table(mission: Mission, files: [FileTally]) -> List<Text> {
+  var rows: List<List<Text>> = [["name", "priority", "bytes", "archived", "state"]]
+  for file in files {
+    log = mission.files[file.file]
+    archived = "{file.fates.count(fate => fate is :in_time | :late)}/{file.fates.size}"
+    rows.push([log.name, "{log.priority}", "{log.bytes}", archived, state(file)])
+  }
+
+  unicode.format_table(rows, [:left, :right, :right, :right]).lines().map(line => "{line}")
+}
+
+fn state(file: FileTally) -> Text {
+  if not file.is_complete() { return "incomplete" }
+  at = file.last_stored_at else return "empty"
+  if file.is_in_time() { "complete at {at}s" } else { "complete at {at}s, late" }
+}
+
+fn shortfall_lines(mission: Mission, file: FileTally) -> List<Text> {
+  log = mission.files[file.file]
+  var lines: List<Text> = [
+    match log.deadline {
+      some(deadline) => "{log.name} missed its deadline of {deadline}s"
+      none => "{log.name} is incomplete, and has no deadline"
+    },
+  ]
+  for fate in Fate.all {
+    runs = file.runs(fate)
+    if fate is not :in_time and not runs.is_empty() {
+      lines.push("  {fate.description}: {portion_list(mission, runs)}")
+    }
+  }
+
+  lines
+}
+
+fn total_lines(outcome: Outcome, traffic: Traffic) -> List<Text> {
+  duplicates =
+    traffic.duplicates.sum(each => portions.total(each.runs)).with_noun("duplicate", "duplicates")
+  retries = traffic.retries.with_noun("retry", "retries")
+  peak = "{outcome.peak_used} of {outcome.satellite.capacity} bytes"
+  [
+    "sent: {portion_count(traffic.sent)}, including {retries} and {duplicates}",
+    "archived: {portion_count(outcome.archive.portions.size)}",
+    "recorder: {peak} at its fullest, and {outcome.satellite.used} at the end",
+  ]
+}
