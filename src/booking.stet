@@ -1,10 +1,9 @@
 // Shares out the passes' slots among requests. A request's rank is its position in their list,
 // where the most important comes first.
-import ./mission { PassId }
+import ./mission { FileId, PassId }
 
-// `count` slots are wanted in the passes `in_time`, or failing that in `late`. Both are in order.
-// They interleave when one station's reports take longer than another's.
-pub data Request { count: Size, in_time: List<PassId>, late: List<PassId> = [] }
+// Asks for slots in these passes, which are in order, for all of a file that earlier requests left.
+pub data Request { file: FileId, passes: List<PassId> }
 
 // One pass's slots, and how many of them each rank has.
 pub type Load { pub readonly slots: Int, pub readonly shares: Map<Int, Size> = Map(), room: Int }
@@ -31,33 +30,29 @@ data Move { rank: Int, from: PassId?, to: PassId }
 type Board { slots: List<Int>, loads: List<Load> }
   claim @loads.size == @slots.size and every pass, load in @loads { load.slots == @slots[pass] }
 
-// Returns each pass's load. No request has fewer slots in time than it could have had at a less
-// important one's expense. Within that, the more important ones get the earlier passes.
-pub fn share_out(requests: [Request], slots: [Int]) -> List<Load> {
+// Returns each pass's load, given how many slots each file wants. No request has fewer than it
+// could have had at a less important one's expense. Within that, important ones are moved to the
+// front.
+pub fn share_out(requests: [Request], wanted: [Size], slots: [Int]) -> List<Load> {
   require every count in slots { count >= 0 }
   claim result.size == slots.size and every pass, load in result { load.slots == slots[pass] }
 
   var board = Board { slots, loads: slots.map(count => Load { slots: count, room: count }) }
-  unmet = board.book_in_time(requests)
+  board.book_all(requests, wanted)
   while board.promote(requests) {}
-  for rank, request in requests { _ = board.book_earliest(rank, unmet[rank], request.late) }
   board.loads
 }
 
-// Returns how many slots each request is left short of.
-fn Board.book_in_time(edit self, requests: [Request]) -> List<Size> {
-  var unmet = List<Size>(), is_dead_end = List.filled(@loads.size, false)
+fn Board.book_all(edit self, requests: [Request], wanted: [Size]) {
+  var unmet = copy wanted, is_dead_end = List.filled(@loads.size, false)
   for rank, request in requests {
-    var left = @book_earliest(rank, request.count, request.in_time)
+    edit left = unmet[request.file]
+    left = @book_earliest(rank, left, request.passes)
     while left > 0 {
       moves = @find_room(requests, rank, edit is_dead_end) else break
       left -= @apply(moves, left)
     }
-
-    unmet.push(left)
   }
-
-  unmet
 }
 
 // Takes free slots, and returns how many are still wanted.
@@ -71,7 +66,7 @@ fn Board.book_earliest(edit self, rank: Int, wanted: Size, passes: [PassId]) -> 
   left
 }
 
-// Searches breadth first for a chain of moves that frees a slot for `rank`, and makes nobody late.
+// Searches breadth first for a chain of moves that frees a slot for `rank`, and costs nobody one.
 // The first move is the one into free room. The passes that a failed search reached can never help
 // a later one, so they're marked as dead ends.
 fn Board.find_room(self, requests: [Request], rank: Int, edit is_dead_end: [Bool]) -> List<Move>? {
@@ -81,7 +76,7 @@ fn Board.find_room(self, requests: [Request], rank: Int, edit is_dead_end: [Bool
   movers.push_back((rank, none))
   is_queued[rank] = true
   while movers.pop_front() is some((mover, from)) {
-    for to in requests[mover].in_time {
+    for to in requests[mover].passes {
       if is_dead_end[to] or way_into[to] is not none { continue }
       way_into[to] = Move { rank: mover, from, to }
       if @loads[to].room > 0 { return chain_to(to, way_into) }
@@ -132,7 +127,7 @@ fn Board.shift(edit self, moves: [Move], count: Size) {
 }
 
 // Making room can push a request behind less important ones. This trades its slots for their
-// earlier ones, where both stay in time, and returns whether it made any trade.
+// earlier ones, where each can use the other's, and returns whether it made any trade.
 fn Board.promote(edit self, requests: [Request]) -> Bool {
   var has_traded = false
   for later in 0..@loads.size {
@@ -154,16 +149,16 @@ fn Board.promote(edit self, requests: [Request]) -> Bool {
 
 // Returns a less important request that could wait for `later`, and the earlier pass that it's in.
 fn Board.find_trade(self, requests: [Request], rank: Int, later: PassId) -> (Int, PassId)? {
-  for earlier in requests[rank].in_time {
+  for earlier in requests[rank].passes {
     if earlier >= later { break }
     for other, _ in @loads[earlier].shares {
-      if other > rank and requests[other].is_in_time(later) { return (other, earlier) }
+      if other > rank and requests[other].can_use(later) { return (other, earlier) }
     }
   }
 
   none
 }
 
-fn Request.is_in_time(self, pass: PassId) -> Bool {
-  @in_time.get(@in_time.partition_point(other => other < pass)) == pass
+fn Request.can_use(self, pass: PassId) -> Bool {
+  @passes.get(@passes.partition_point(other => other < pass)) == pass
 }

@@ -1,74 +1,57 @@
 type Few = Int where 0 <= it <= 6
-type Use = never_usable | in_time | late
 
-// The rank in each booked slot, pass by pass.
-fn ranks(requests: [Request], slots: [Int]) -> List<List<Int>> {
-  share_out(requests, slots)
-    .map(load => load.shares.keys().sorted().flat_map(rank => List.filled(load.shares[rank], rank)))
+// The file in each booked slot, pass by pass. Each request is a file and its passes.
+fn booked(asked: [(FileId, List<PassId>)], wanted: [Size], slots: [Int]) -> List<List<FileId>> {
+  requests = asked.map(((file, passes)) => Request { file, passes })
+  share_out(requests, wanted, slots).map(load => {
+    ranks = load.shares.keys().sorted()
+    ranks.flat_map(rank => List.filled(load.shares[rank], requests[rank].file))
+  })
 }
 
 test "the most important request goes first" {
-  requests = [Request { count: 3, in_time: [0, 1] }, Request { count: 3, in_time: [0, 1] }]
-  expect ranks(requests, [2, 2]) == [[0, 0], [0, 1]]
+  expect booked([(0, [0, 1]), (1, [0, 1])], [3, 3], [2, 2]) == [[0, 0], [0, 1]]
 }
 
 test "an important request waits for an urgent one, but for no other" {
-  requests = [
-    Request { count: 1, in_time: [0, 1, 2] },
-    Request { count: 1, in_time: [0, 1, 2] },
-    Request { count: 1, in_time: [0] },
-  ]
-  expect ranks(requests, [1, 1, 1]) == [[2], [0], [1]]
+  expect booked([(0, [0, 1, 2]), (1, [0, 1, 2]), (2, [0])], [1, 1, 1], [1, 1, 1]) == [[2], [0], [1]]
 }
 
 test "the least important request gives way, even to one that it shares no pass with" {
-  requests = [
-    Request { count: 1, in_time: [0, 1] },
-    Request { count: 1, in_time: [1] },
-    Request { count: 1, in_time: [0] },
-  ]
-  expect ranks(requests, [1, 1]) == [[0], [1]]
+  expect booked([(0, [0, 1]), (1, [1]), (2, [0])], [1, 1, 1], [1, 1]) == [[0], [1]]
 }
 
-test "what's late anyway gets only the room that's left" {
-  requests = [
-    Request { count: 2, in_time: [], late: [0, 1] },
-    Request { count: 1, in_time: [0, 1] },
-  ]
-  expect ranks(requests, [1, 1]) == [[1], [0]]
+test "a file's second request is only for what its first left" {
+  expect booked([(0, [1]), (0, [0, 2]), (1, [0, 2])], [3, 9], [2, 2, 1]) == [[0, 1], [0, 0], [1]]
 }
 
-// The most that the requests could get in time, as a minimum cut: fill some set of passes, and give
+// The most slots that the requests could get, as a minimum cut: fill some set of passes, and give
 // everything to each request that can also go elsewhere.
-fn most_in_time(requests: [Request], slots: [Int]) -> Int {
+fn most_possible(requests: [Request], wanted: [Size], slots: [Int]) -> Int {
   cuts = List.filled_by(1 << slots.size, set => {
     filled = List.filled_by(slots.size, pass => slots[pass] * ((set >> pass) & 1)).sum()
-    filled + requests
-      .filter(request => request.in_time.any(pass => ((set >> pass) & 1) == 0))
-      .sum(request => request.count)
+    elsewhere = requests.filter(request => request.passes.any(pass => ((set >> pass) & 1) == 0))
+    filled + elsewhere.sum(request => wanted[request.file])
   })
 
   cuts.min() else panic("there's always the empty set")
 }
 
-test "no sharing could do better" (asked: List<(Few, [Use; 5])>, room: [Few; 5]) {
-  passes = [0, 1, 2, 3, 4]
-  requests = asked.map(((count, by_pass)) => Request {
-    count,
-    in_time: passes.filter(pass => by_pass[pass] is :in_time),
-    late: passes.filter(pass => by_pass[pass] is :late),
+test "no sharing could do better" (asked: List<(Few, [Bool; 5])>, room: [Few; 5]) {
+  requests = List.filled_by(asked.size, file => {
+    Request { file, passes: [0, 1, 2, 3, 4].filter(pass => asked[file].1[pass]) }
   })
 
+  wanted = asked.map(((count, _)) => Size(count))
   slots = room.map(count => Int(count))
-  loads = share_out(requests, slots)
-  var in_time_so_far = 0
+  loads = share_out(requests, wanted, slots)
+  var granted_so_far = 0
   for rank, request in requests {
     shares = loads.map(load => Int(load.shares.get(rank) else 0))
-    usable = request.in_time + request.late
-    in_time_so_far += request.in_time.sum(pass => shares[pass])
-    expect in_time_so_far == most_in_time(requests[..rank + 1], slots)
-    expect usable.sum(pass => shares[pass]) == shares.sum()
-    expect shares.sum() <= request.count
-    expect shares.sum() == request.count or usable.all(pass => loads[pass].room == 0)
+    granted_so_far += shares.sum()
+    expect granted_so_far == most_possible(requests[..rank + 1], wanted, slots)
+    expect request.passes.sum(pass => shares[pass]) == shares.sum()
+    expect shares.sum() <= wanted[rank]
+    expect shares.sum() == wanted[rank] or request.passes.all(pass => loads[pass].room == 0)
   }
 }

@@ -17,42 +17,44 @@ pub fn assign(mission: Mission, first_pass: PassId, wanted: [List<Run>]) -> List
   claim every pass, runs in result { fits(mission, pass, runs) }
   claim every pass, runs in result { pass >= first_pass or runs.is_empty() }
 
-  files = by_importance(mission).filter(file => not wanted[file].is_empty())
-  requests = files.map(file => request_for(mission, file, first_pass, portions.total(wanted[file])))
+  counts = wanted.map(runs => Size(portions.total(runs)))
+  requests = ranked_requests(mission, first_pass, counts)
   slots = List.filled_by(mission.passes.size, pass => mission.slots(pass))
-  var waiting = files.map(file => wanted[file].reversed()), assignments = List<List<Run>>()
-  for pass, load in booking.share_out(requests, slots) {
-    assignments.push(if pass < first_pass { [] } else { fill(load, edit waiting) })
+  var waiting = wanted.map(runs => runs.reversed()), assignments = List<List<Run>>()
+  for pass, load in booking.share_out(requests, counts, slots) {
+    assignments.push(if pass < first_pass { [] } else { fill(load, requests, edit waiting) })
   }
 
   assignments
 }
 
-// Ties in priority go to the earlier deadline, and then to the file that's listed first.
-fn by_importance(mission: Mission) -> List<FileId> {
-  List.filled_by(mission.files.size, file => file).sorted_by(file => {
-    log = mission.files[file]
-    (-i128(log.priority), log.deadline is none, log.deadline else 0)
-  })
-}
-
-fn request_for(mission: Mission, file: FileId, first_pass: PassId, count: Size) -> Request {
-  log = mission.files[file]
-  var request = Request { count, in_time: [] }
-  for pass in first_pass..mission.passes.size {
-    if mission.passes[pass].start < log.recorded_at { continue }
-    if log.is_in_time(mission.report_due(pass)) {
-      request.in_time.push(pass)
-    } else {
-      request.late.push(pass)
+// Within a priority, deadlines that can be met come first. Data that will be late then competes
+// like data that has no deadline, so that missing one doesn't leave an important file aboard for
+// good.
+fn ranked_requests(mission: Mission, first_pass: PassId, counts: [Size]) -> List<Request> {
+  var urgent = List<Request>(), unhurried = List<Request>()
+  for file, log in mission.files {
+    if counts[file] == 0 { continue }
+    var in_time = List<PassId>(), others = List<PassId>()
+    for pass in first_pass..mission.passes.size {
+      if mission.passes[pass].start < log.recorded_at { continue }
+      meets_deadline = log.deadline is not none and log.is_in_time(mission.report_due(pass))
+      if meets_deadline { in_time.push(pass) } else { others.push(pass) }
     }
+
+    if not in_time.is_empty() { urgent.push(Request { file, passes: in_time }) }
+    unhurried.push(Request { file, passes: others })
   }
 
-  request
+  urgent.sort_by(request => mission.files[request.file].deadline else panic("it's urgent"))
+  var requests = urgent
+  requests.append(unhurried)
+  requests.sort_by(request => -i128(mission.files[request.file].priority))
+  requests
 }
 
-// Puts portions in a pass's booked slots, most important first. `waiting` has each rank's runs.
-fn fill(load: Load, edit waiting: [List<Run>]) -> List<Run> {
+// Puts portions in a pass's booked slots, most important first. `waiting` has each file's runs.
+fn fill(load: Load, requests: [Request], edit waiting: [List<Run>]) -> List<Run> {
   claim result.sum(run => run.count) <= load.slots
 
   var runs = List<Run>()
@@ -60,7 +62,7 @@ fn fill(load: Load, edit waiting: [List<Run>]) -> List<Run> {
   for done, share in shares {
     invariant runs.sum(run => run.count) == shares[..done].sum(each => each.value)
 
-    runs.append(take_portions(edit waiting[share.key], share.value))
+    runs.append(take_portions(edit waiting[requests[share.key].file], share.value))
   }
 
   runs

@@ -39,3 +39,13 @@ test "an urgent file skips an earlier pass whose report would be late" {
   mission = mission_of(files, [downlink(100, station: 1), downlink(200)])
   expect assign_all(mission) == [[run(1, 0, 2)], [run(0, 0, 2)]]
 }
+
+test "late data keeps its priority, but waits for a deadline that can still be met" {
+  files = [
+    log_of(2),
+    LogFile { ..log_of(2), priority: 1, deadline: 50 },
+    LogFile { ..log_of(2), deadline: 115 },
+  ]
+  expect assign_all(mission_of(files, [downlink(100), downlink(200)]))
+    == [[run(2, 0, 2)], [run(1, 0, 2)]]
+}
