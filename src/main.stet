@@ -1,7 +1,8 @@
-// The command, which is the only code that touches files or prints.
+// The command: reads a scenario, runs it, and prints and saves the results.
 import cli
 import io
 import system
+import ./assembly
 import ./scenario { Invalid, Scenario }
 import ./simulation
 import ./summary
@@ -12,11 +13,14 @@ import ./timeline
 data Options {
   scenario: cli.File,  // a JSON file of logs, stations, passes and faults
   logs: cli.File?,     // the folder of the files whose size the scenario doesn't give
+  out: cli.File?,      // a new or empty folder for the assembled files
   seed: Int = 1,       // picks the random losses and delays
   summary: Bool,       // leave out the timeline
 }
 
-Options is cli.Cli { scenario as "SCENARIO", logs as "--logs DIR" }
+Options is cli.Cli {
+  scenario as "SCENARIO", logs as "--logs DIR", out as "--out DIR"
+}
 
 fn load(options: Options) -> Scenario {
   scenario.parse(io.read(options.scenario.path()), name => {
@@ -41,6 +45,12 @@ fn main() -> u8 {
 
   outcome = simulation.run(given, options.seed)
   files = tally.files(given.mission, outcome)
+  if options.out is some(folder) {
+    assembly.save_all(folder.path(), given.mission, outcome.archive, files) catch e {
+      return report_error(3, "can't save the files: {e}")
+    }
+  }
+
   var sections = summary.sections(given.mission, outcome, files)
   if not options.summary {
     sections.insert(0, summary.section("Timeline", timeline.lines(given.mission, outcome.journal)))

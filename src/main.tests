@@ -1,5 +1,5 @@
 // These tests run the real main on a simulated machine.
-import server/scenarios { CommandResult, run_command }
+import server/scenarios { CommandResult, check_concurrent, read_file, read_file_bytes, run_command }
 
 const clear = `
   {
@@ -84,4 +84,26 @@ test "input that can't be used exits with 2" with scenarios {
     expect run_command("clear") == refusal(`the file a needs "bytes", or --logs`)
     expect run_command("clear --logs .") == refusal(`"./a": no such file or folder`)
   })
+}
+
+test "complete and partial files are saved apart" with scenarios {
+  with_tool(() => {
+    expect run_command("clear --logs logs --out one").exit_code == 0
+    expect read_file("one/complete/a") == "0123456789" and read_file("one/complete/b") == ""
+    expect run_command("broken --logs logs --out two").exit_code == 1
+    expect read_file_bytes("two/partial/a") == concat(["01234567", [0, 0]])
+    expect read_file("two/complete/a") is none
+  })
+}
+
+test "a folder that has files in it is refused" with scenarios {
+  with_tool(() => {
+    result = run_command("clear --logs logs --out logs")
+    expect result.exit_code == 3 and result.stderr.contains("empty")
+    expect read_file("logs/complete/a") is none
+  })
+}
+
+test "two runs don't mix their files in one folder" with scenarios {
+  with_tool(() => check_concurrent("clear --logs logs --out got", "broken --logs logs --out got"))
 }

@@ -1,0 +1,35 @@
+// Puts files back together from the archive, and saves them.
+import io
+import ./archive { Archive }
+import ./mission { FileId, Mission }
+import ./portions { Payload, Portion }
+import ./tally { FileTally }
+
+// A file's portions in order, with zeros in place of those that are missing.
+pub fn assemble(mission: Mission, archive: Archive, file: FileId) -> List<Payload> {
+  var payloads = portions.zeros(mission.files[file].bytes, mission.portion_bytes)
+  for index in 0..payloads.size {
+    if archive.portions.get(Portion { file, index }) is some(stored) {
+      payloads[index] = stored.payload
+    }
+  }
+
+  payloads
+}
+
+// The folder has to be new or empty, so that no input is overwritten, and no file from an earlier
+// run passes for this one's.
+pub fn save_all(folder: Path, mission: Mission, archive: Archive, files: [FileTally]) {
+  io.make_folders(folder)
+  _lock = io.lock("{folder}/")
+  if not io.list_names(folder).is_empty() { fail io.error(folder, :not_empty) }
+
+  for file in files {
+    if not file.is_complete() and file.last_stored_at is none { continue }
+    subfolder: Path = if file.is_complete() { "{folder}/complete" } else { "{folder}/partial" }
+    io.make_folders(subfolder)
+    io.save_with("{subfolder}/{mission.files[file.file].name}", add => {
+      for payload in assemble(mission, archive, file.file) { add(payload) }
+    })
+  }
+}
