@@ -160,5 +160,7 @@ fn Board.find_trade(self, requests: [Request], rank: Int, later: PassId) -> (Int
 }
 
 fn Request.can_use(self, pass: PassId) -> Bool {
+  // Most questions are about a pass beyond the deadline, which needs no search.
+  if @passes.last() is some(last) and pass > last { return false }
   @passes.get(@passes.partition_point(other => other < pass)) == pass
 }
