@@ -4,7 +4,7 @@
 - **When is a portion "safely stored on the ground"?** Taken as: when it's in the planner's archive. A station's own copy doesn't count, so a station never tells the satellite to free what it has just caught. Deadlines are measured at the archive too.
 - **What happens when the recorder is full?** Taken as: a new log keeps as many of its first portions as fit, and the rest is lost, whatever its priority. Making room would break rule 1.
 - **May contact windows overlap?** Taken as: yes, and each runs at its own rate, as if the satellite had a channel for each.
-- **Does priority or a deadline come first?** Taken as: priority decides who gets room when there's too little, but a file waits for a less important one if both can still be in time.
+- **Does priority or a deadline come first?** Taken as: priority decides who gets room when there's too little, but a file waits for a less important one if both can still be in time. Data that has missed its deadline is still wanted, and keeps its priority.
 
 ## Rules that must always hold
 1. The satellite frees a portion only after learning that it's safely stored on the ground.
@@ -13,4 +13,16 @@
 4. The recorder never holds more than it has room for.
 5. A file that's called complete is, byte for byte, the one that was recorded.
 6. No data goes missing silently: each portion is reported as in time, late, still aboard or lost to a full recorder.
-7. A portion that's known to be unreceived is planned again, as long as a pass that can still be instructed has room.
+7. A portion that's known to be unreceived is planned again, in the next plan that has room for it.
+
+## Other rules
+- Frames have one size, so a file's short last portion takes a whole slot of a pass. On the recorder it takes only its own bytes.
+- Within a priority, the earliest deadline that can be met goes first, and then the file that's listed first. A pass counts as meeting a deadline if its report would, at the link's longest delay.
+- A file can go in a pass only if it's recorded by the time that the pass opens.
+- The satellite starts with no plan, and sends nothing until one arrives. An uplink that opens before a message sent at time 0 is sure to reach its station gets no plan.
+- A command is sent to its station 30, 15 and 0 seconds before the last moment that's sure to be in time. It has one try at going up, in the pass's first second, and governs that pass too.
+- A plan assigns no portion twice, even if there's room. So what's spoiled after the last plan is made stays aboard.
+- A report is overdue once its pass's end plus the link's longest delay has gone by.
+- A station repeats a report after a round trip plus a pause, which doubles from 10 seconds to an hour. The run ends when every report is acknowledged.
+- Passes are numbered from 1 in the order that they open, with uplinks first among those that open together.
+- A file of which nothing arrived isn't written to `--out`. If saving fails partway, the files that were already saved stay.

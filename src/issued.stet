@@ -26,6 +26,9 @@ pub fn Issued.learn(edit self, pass: PassId, status: Status?) {
 
 // The plan that the satellite should be following during a pass, as far as the planner can tell.
 pub fn plan_expected_in(history: [Issued], pass: PassId) -> Frozen<Plan>? {
+  claim (result is none)
+    == every entry in history { entry.plan.carrier > pass or entry.fate == :missed }
+
   // The planner never counts on a plan that goes up after the pass, or that it has given up on.
   claim if result is some(plan) {
     any entry in history {

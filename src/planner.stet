@@ -48,6 +48,12 @@ pub fn send_times(mission: Mission, pass: PassId) -> List<Int> {
 
 // Stores a report's frames, and returns the portions that were new, or none if it's a repeat.
 pub fn Planner.hear_report(edit self, report: Report, now: Int) -> List<Portion>? {
+  claim every portion, kept in old @archive.portions { @archive.portions.get(portion) == kept }
+
+  // The station drops its copy once it's acknowledged, so all of it has to be stored.
+  claim (old @reported).has(report.pass)
+    or every frame in report.frames { @archive.portions.has(frame.portion) }
+
   if @reported.has(report.pass) { return none }
   @reported.add(report.pass)
   for edit entry in @history { entry.learn(report.pass, report.status) }
@@ -64,11 +70,13 @@ pub fn Planner.hear_report(edit self, report: Report, now: Int) -> List<Portion>
 // Plans every pass from `carrier` on. Returns none if that pass couldn't take the plan up.
 pub fn Planner.revise(edit self, carrier: PassId, now: Int) -> Command? {
   require 0 <= carrier < @mission.passes.size
+  claim identical(@archive, old @archive)
   claim (result is not none) == @mission.can_instruct(carrier, now)
   claim if result is some(command) {
     can_arrive_first(@mission, command.plan)
       and fits_every_window(@mission, command.plan)
       and command.plan.made_at == now
+      and command.plan.carrier == carrier
       and every receipt in command.receipts { @archive.portions.has(receipt.portion()) }
   }
 

@@ -21,6 +21,14 @@ pub fn Satellite.record(edit self, file: FileId, payloads: [Payload]) -> Int {
   // A new log never pushes out an old one.
   claim every portion, payload in old @recorder { @recorder.get(portion) == payload }
 
+  // It's kept as far as there's room.
+  claim 0 <= result <= payloads.size
+  claim every index in 0..result {
+    @recorder.get(Portion { file, index }) == payloads.get(index)
+  }
+
+  claim if payloads.get(result) is some(refused) { @used + refused.size > @capacity }
+
   for index, payload in payloads {
     if payload.size > @capacity - @used {
       @overflowed.push(Run { file, first: index, count: payloads.size - index })
