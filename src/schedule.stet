@@ -28,15 +28,79 @@ pub fn assign(mission: Mission, first_pass: PassId, wanted: [List<Run>]) -> List
   assignments
 }
 
+// The deadline that the pass would meet for this file, even if its report is as slow as can be.
+spec fn deadline_met(mission: Mission, file: FileId, pass: PassId) -> Int? {
+  deadline = try (try mission.files.get(file)).deadline
+  window = try mission.passes.get(pass)
+  site = try mission.sites.get(window.station)
+  if window.end + site.delay + site.jitter <= deadline { deadline } else { none }
+}
+
+spec fn urgency(mission: Mission, request: Request) -> Int? {
+  deadline_met(mission, request.file, try request.passes.first())
+}
+
+// The request's passes all meet its file's deadline, or none of them does.
+spec fn is_uniform(mission: Mission, request: Request) -> Bool {
+  every pass in request.passes {
+    deadline_met(mission, request.file, pass) == urgency(mission, request)
+  }
+}
+
+spec fn is_by_file(requests: [Request]) -> Bool {
+  every j in 0..requests.size {
+    every i in 0..j { requests[i].file < requests[j].file }
+  }
+}
+
+// Priority comes first, then the earliest deadline that can be met, and then the file's position.
+spec fn outranks(mission: Mission, a: Request, b: Request) -> Bool {
+  first = mission.files.get(a.file) else return false
+  second = mission.files.get(b.file) else return false
+  first.priority > second.priority
+    or (first.priority == second.priority and is_more_urgent(mission, a, b))
+}
+
+spec fn is_more_urgent(mission: Mission, a: Request, b: Request) -> Bool {
+  match (urgency(mission, a), urgency(mission, b)) {
+    (some(due), some(other_due)) => due < other_due or (due == other_due and a.file < b.file)
+    (some(_), none) => true
+    (none, some(_)) => false
+    (none, none) => a.file < b.file
+  }
+}
+
 // Within a priority, deadlines that can be met come first. Data that will be late then competes
 // like data that has no deadline, so that missing one doesn't leave an important file aboard for
 // good.
 fn ranked_requests(mission: Mission, first_pass: PassId, counts: [Size]) -> List<Request> {
+  claim every j in 0..result.size {
+    every i in 0..j { outranks(mission, result[i], result[j]) }
+  }
+
+  claim every request in result { is_uniform(mission, request) }
+
   var urgent = List<Request>(), unhurried = List<Request>()
   for file, log in mission.files {
+    invariant every request in urgent {
+      0 <= request.file < file
+        and urgency(mission, request) is not none
+        and is_uniform(mission, request)
+    }
+
+    invariant every request in unhurried {
+      0 <= request.file < file
+        and urgency(mission, request) is none
+        and is_uniform(mission, request)
+    }
+
+    invariant is_by_file(urgent) and is_by_file(unhurried)
+
     if counts[file] == 0 { continue }
     var in_time = List<PassId>(), others = List<PassId>()
     for pass in first_pass..mission.passes.size {
+      invariant every each in in_time { deadline_met(mission, file, each) is not none }
+
       if mission.passes[pass].start < log.recorded_at { continue }
       meets_deadline = log.deadline is not none and log.is_in_time(mission.report_due(pass))
       if meets_deadline { in_time.push(pass) } else { others.push(pass) }

@@ -1,4 +1,4 @@
-import ./mission { LogFile }
+import ./mission { LogFile, Pass }
 import ./samples { downlink, log_of, mission_of, run }
 
 fn assign_all(mission: Mission, first_pass: PassId = 0) -> List<List<Run>> {
@@ -27,6 +27,15 @@ test "priority decides who gets the room, and then the deadline" {
     LogFile { ..log_of(1), priority: Int.max_value() },
   ]
   expect assign_all(mission_of(files, [downlink(100)])) == [[run(3, 0, 1), run(2, 0, 1)]]
+}
+
+test "within a priority, the earliest deadline that can be met goes first, and then the first listed" {
+  deadlines: List<Int?> = [none, 114, 900, 300, 900, 115]
+  files = deadlines.map(deadline => LogFile { ..log_of(1), deadline })
+  for room in 1..=6 {
+    mission = mission_of(files, [Pass { ..downlink(100), bytes_per_second: room }])
+    expect assign_all(mission)[0].map(sent => sent.file) == [5, 3, 2, 4, 0, 1][..room]
+  }
 }
 
 test "a file isn't assigned to a pass that opens before it's recorded" {
