@@ -1,5 +1,6 @@
 // Works out from a finished run what became of each file, and what was sent more than once.
-import ./mission { FileId, Mission, PassId }
+import ./archive { Archive }
+import ./mission { FileId, LogFile, Mission, PassId }
 import ./portions { Portion, Run }
 import ./simulation { Outcome }
 
@@ -16,22 +17,72 @@ pub data FileTally {
   last_stored_at: Int?,
 }
 
-pub fn FileTally.is_complete(self) -> Bool { @fates.all(fate => fate is :in_time | :late) }
+pub fn FileTally.is_complete(self) -> Bool {
+  claim result == not (@fates.has(:aboard) or @fates.has(:overflowed))
 
-pub fn FileTally.is_in_time(self) -> Bool { @fates.all(fate => fate is :in_time) }
+  @fates.all(fate => fate is :in_time | :late)
+}
+
+pub fn FileTally.is_in_time(self) -> Bool {
+  claim result == (@is_complete() and not @fates.has(:late))
+
+  @fates.all(fate => fate is :in_time)
+}
 
 pub fn FileTally.runs(self, fate: Fate) -> List<Run> {
   portions.runs_where(@file, @fates.size, index => @fates[index] == fate)
 }
 
+// The run bears out this fate for the portion.
+spec fn is_borne_out(log: LogFile, outcome: Outcome, portion: Portion, fate: Fate) -> Bool {
+  stored = outcome.archive.portions.get(portion)
+  is_aboard = outcome.satellite.recorder.has(portion)
+  match fate {
+    :in_time => stored is some(kept) and (log.deadline is not some(due) or kept.at <= due)
+    :late => stored is some(kept) and log.deadline is some(due) and kept.at > due
+    :aboard => stored is none and is_aboard
+    :overflowed => stored is none and not is_aboard and any lost in outcome.satellite.overflowed {
+      lost.file == portion.file and lost.first <= portion.index
+    }
+  }
+}
+
+// `time` is the latest at which any of the file's first `count` portions was stored.
+spec fn is_latest(archive: Archive, file: FileId, count: Int, time: Int?) -> Bool {
+  (every index in 0..count {
+    archive.portions.get(Portion { file, index }) is not some(stored)
+      or (time is some(latest) and stored.at <= latest)
+  })
+    and (time is none
+      or any index in 0..count { archive.portions.get(Portion { file, index })?.at == time })
+}
+
+// The tally gives each of the file's portions its true fate, and has the time of the last arrival.
+pub spec fn is_true(tally: FileTally, mission: Mission, outcome: Outcome) -> Bool {
+  log = mission.files.get(tally.file) else return false
+  tally.fates.size == log.bytes.ceil_div(mission.portion_bytes)
+    and is_latest(outcome.archive, tally.file, tally.fates.size, tally.last_stored_at)
+    and every index, fate in tally.fates {
+      is_borne_out(log, outcome, Portion { file: tally.file, index }, fate)
+    }
+}
+
 pub fn files(mission: Mission, outcome: Outcome) -> List<FileTally> {
+  claim result.size == mission.files.size
+  claim every file, tally in result { tally.file == file and is_true(tally, mission, outcome) }
+
   List.filled_by(mission.files.size, file => tally_file(mission, outcome, file))
 }
 
 fn tally_file(mission: Mission, outcome: Outcome, file: FileId) -> FileTally {
+  require 0 <= file < mission.files.size
+  claim result.file == file and is_true(result, mission, outcome)
+
   overflow = outcome.satellite.overflowed.first_where(run => run.file == file)
   var tally = FileTally { file, fates: [], last_stored_at: none }
   for index in 0..mission.portion_count(file) {
+    invariant tally.file == file and tally.fates.size == index
+
     portion = Portion { file, index }
     if outcome.archive.portions.get(portion) is some(stored) {
       tally.fates.push(if mission.files[file].is_in_time(stored.at) { :in_time } else { :late })

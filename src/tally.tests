@@ -1,4 +1,3 @@
-import ./mission { LogFile }
 import ./network { Conditions, Fault }
 import ./samples { downlink, log_of, mission_of, random_scenario, run, uplink }
 import ./scenario { Scenario }
@@ -18,6 +17,13 @@ test "one file can meet every fate" {
       last_stored_at: 215,
     },
   ]
+}
+
+test "a file is complete when its last arrival is stored, even if that's its first portion" {
+  mission = mission_of([log_of(2)], [uplink(100), uplink(200)])
+  outcome = outcome_of(mission, [Fault { trouble: :equipment, start: 101, end: 105 }])
+  expect outcome.archive.portions.keys().map(portion => portion.index) == [1, 0]
+  expect files(mission, outcome)[0].last_stored_at == 215
 }
 
 test "sending a lost portion again is a retry, and a caught one a duplicate" {
