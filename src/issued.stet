@@ -8,8 +8,26 @@ pub type Fate = unknown | aboard | missed
 // `receipt_count` is how many receipts the archive had when the plan was made.
 pub data Issued { plan: Frozen<Plan>, receipt_count: Size, fate: Fate = :unknown }
 
+// The plan should be up by now, but the satellite follows an older one or none, or nothing was
+// heard in its carrier and nothing else is known.
+spec fn shows_miss(entry: Issued, pass: PassId, status: Status?) -> Bool {
+  heard = status else return pass == entry.plan.carrier and entry.fate == :unknown
+  pass >= entry.plan.carrier and (heard.plan is not some(number) or number < entry.plan.number)
+}
+
+pub spec fn fate_after(entry: Issued, pass: PassId, status: Status?) -> Fate {
+  if pass >= entry.plan.carrier and status?.plan == entry.plan.number { return :aboard }
+  if shows_miss(entry, pass, status) { :missed } else { entry.fate }
+}
+
 // Takes in the status that a station heard during `pass`. Reports may come in any order.
 pub fn Issued.learn(edit self, pass: PassId, status: Status?) {
+  claim identical(self, Issued { ..old self, fate: fate_after(old self, pass, status) })
+
+  // Only the satellite's naming this very plan puts it aboard, and silence never takes that back.
+  claim if @fate == :aboard { old @fate == :aboard or status?.plan == @plan.number }
+  claim if old @fate == :aboard and status is none { @fate == :aboard }
+
   if pass < @plan.carrier { return }
   heard = status else {
     // Silence is only a sign that the plan missed, so the satellite's own word overrules it.
@@ -29,10 +47,14 @@ pub fn plan_expected_in(history: [Issued], pass: PassId) -> Frozen<Plan>? {
   claim (result is none)
     == every entry in history { entry.plan.carrier > pass or entry.fate == :missed }
 
-  // The planner never counts on a plan that goes up after the pass, or that it has given up on.
+  // The planner never counts on a plan that goes up after the pass, or that it has given up on. Of
+  // the others, it counts on the newest.
   claim if result is some(plan) {
-    any entry in history {
-      entry.plan == plan and plan.carrier <= pass and entry.fate != :missed
+    any at, entry in history {
+      entry.plan == plan
+        and plan.carrier <= pass
+        and entry.fate != :missed
+        and every newer in history[at + 1..] { newer.plan.carrier > pass or newer.fate == :missed }
     }
   }
 
@@ -42,5 +64,8 @@ pub fn plan_expected_in(history: [Issued], pass: PassId) -> Frozen<Plan>? {
 // How many of the archive's first receipts the satellite is known to have. Each command carries all
 // the others, so one that's aboard leaves no gap.
 pub fn receipts_delivered(history: [Issued]) -> Size {
+  claim result == 0
+    or any entry in history { entry.fate == :aboard and entry.receipt_count == result }
+
   history.last_where(entry => entry.fate is :aboard)?.receipt_count else 0
 }

@@ -28,6 +28,16 @@ test "a plan has missed if the satellite still follows an older one after its ca
   expect receipts_delivered(history) == 10
 }
 
+test "word of a newer plan says nothing of an older one" {
+  newer: (PassId, Status?) = (4, Status { plan: 2 })
+  expect after_hearing([newer]).map(entry => entry.fate) == [:unknown, :aboard]
+
+  // Plan 1 never went up, so nothing is expected of the pass before plan 2's.
+  history = after_hearing([(1, Status { plan: none }), newer])
+  expect history.map(entry => entry.fate) == [:missed, :aboard]
+  expect number_expected_in(history, 2) is none
+}
+
 test "silence counts against a plan only in its carrier" {
   expect number_expected_in(after_hearing([(3, none)]), 5) == 1
   expect number_expected_in(after_hearing([(4, none)]), 5) == 2
