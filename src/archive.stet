@@ -15,6 +15,11 @@ pub type Archive {
   // There's no receipt for anything that isn't stored.
   claim every receipt in @receipts { @portions.has(receipt.portion()) }
 
+  // All that's stored has one.
+  claim every portion, _ in @portions {
+    any receipt in @receipts { receipt.portion() == portion }
+  }
+
 pub fn Archive.new() -> Archive { Archive {} }
 
 // Returns false if the portion was here already.
@@ -26,6 +31,9 @@ pub fn Archive.store(edit self, portion: Portion, take payload: Payload, now: In
 
   // Nothing that's stored is ever removed or replaced.
   claim every other, stored in old @portions { @portions.get(other) == stored }
+
+  // Nothing else is added.
+  claim every other, _ in @portions { other == portion or (old @portions).has(other) }
 
   if @portions.has(portion) { return false }
   @portions[portion] = Stored { payload, at: now }

@@ -54,6 +54,37 @@ pub fn Planner.hear_report(edit self, report: Report, now: Int) -> List<Portion>
   claim (old @reported).has(report.pass)
     or every frame in report.frames { @archive.portions.has(frame.portion) }
 
+  // The archive gains only the report's frames, with their own bytes and the time that they came.
+  claim every portion, kept in @archive.portions {
+    (old @archive.portions).has(portion)
+      or (kept.at == now and any frame in report.frames {
+        frame.portion == portion and frame.payload == kept.payload
+      })
+  }
+
+  // A repeat changes nothing, and no other report is taken for one.
+  claim (result is none) == (old @reported).has(report.pass)
+  claim if result is none { identical(self, old self) }
+  claim every pass: PassId {
+    @reported.has(pass) == (pass == report.pass or (old @reported).has(pass))
+  }
+
+  // Each plan's fate is brought up to date.
+  claim @history.size == old @history.size
+  claim result is none or every at, entry in old @history {
+    identical(@history[at], Issued {
+      ..entry,
+      fate: issued.fate_after(entry, report.pass, report.status),
+    })
+  }
+
+  // What's known to be lost stays known, however old this report is.
+  claim result is none or every run: Run {
+    @overflowed.has(run)
+      == ((old @overflowed).has(run)
+        or (report.status is some(status) and status.overflowed.has(run)))
+  }
+
   if @reported.has(report.pass) { return none }
   @reported.add(report.pass)
   for edit entry in @history { entry.learn(report.pass, report.status) }

@@ -81,3 +81,13 @@ test "it stops asking for what the recorder had no room for" {
   )
   expect planner.assigns(1, 165) == [run(0, 0, 1)]
 }
+
+test "an old report that comes late doesn't bring back what the recorder lost" {
+  var planner = started([uplink(300, station: 1), downlink(400), uplink(700)])
+  _ = planner.hear_report(
+    Report { pass: 1, status: Status { plan: 1, overflowed: [run(0, 1, 9)] } },
+    415,
+  )
+  _ = planner.hear_report(report(0, 1, []), 560)
+  expect planner.assigns(2, 665) == [run(0, 0, 1)]
+}
