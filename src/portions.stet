@@ -11,9 +11,19 @@ pub type Payload = Frozen<List<u8>>
 // Consecutive portions of one file.
 pub data Run { file: FileId, first: Int, count: Size }
 
+pub spec fn Run.holds(self, portion: Portion) -> Bool {
+  portion.file == @file and @first <= portion.index < @first + @count
+}
+
+pub spec fn covers(runs: [Run], portion: Portion) -> Bool {
+  any run in runs { run.holds(portion) }
+}
+
 pub fn total(runs: [Run]) -> Int { runs.sum(run => run.count) }
 
 pub fn expand(runs: [Run]) -> List<Portion> {
+  claim every portion: Portion { result.has(portion) == covers(runs, portion) }
+
   runs.flat_map(run => List.filled_by(run.count, i => Portion {
     file: run.file,
     index: run.first + i,

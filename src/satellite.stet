@@ -29,6 +29,20 @@ pub fn Satellite.record(edit self, file: FileId, payloads: [Payload]) -> Int {
 
   claim if payloads.get(result) is some(refused) { @used + refused.size > @capacity }
 
+  // Nothing else is added, and the rest of the log is noted as lost.
+  claim every portion, _ in @recorder {
+    (old @recorder).has(portion) or (portion.file == file and 0 <= portion.index < result)
+  }
+
+  claim @overflowed
+    == if result == payloads.size {
+      old @overflowed
+    } else {
+      old @overflowed + [Run { file, first: result, count: payloads.size - result }]
+    }
+
+  claim @plan == old @plan and @capacity == old @capacity
+
   for index, payload in payloads {
     if payload.size > @capacity - @used {
       @overflowed.push(Run { file, first: index, count: payloads.size - index })
@@ -53,6 +67,17 @@ pub fn Satellite.obey(edit self, command: Command) -> List<Portion> {
       or any receipt in command.receipts { receipt.portion() == portion }
   }
 
+  claim every portion, _ in @recorder { (old @recorder).has(portion) }
+  claim @overflowed == old @overflowed and @capacity == old @capacity
+
+  // It follows the newest plan that it has heard.
+  claim @plan
+    == if old @plan is some(current) and current.number >= command.plan.number {
+      current
+    } else {
+      command.plan
+    }
+
   if @plan is not some(current) or current.number < command.plan.number { @plan = command.plan }
 
   var freed = List<Portion>()
@@ -70,7 +95,17 @@ pub fn Satellite.status(self) -> Status { Status { plan: @plan?.number, overflow
 // The frames to send in a pass. Portions that aren't aboard are skipped.
 pub fn Satellite.transmit(self, pass: PassId) -> List<Frame> {
   // What's sent is what was recorded.
-  claim every frame in result { @recorder.get(frame.portion) == frame.payload }
+  claim every frame in result {
+    @recorder.get(frame.portion) == frame.payload and frame.is_intact()
+  }
+
+  // It's just what the plan assigns to this pass, in the plan's order.
+  claim if @plan is some(plan) {
+    result.map(frame => frame.portion)
+      == portions.expand(plan.assignments[pass]).filter(portion => @recorder.has(portion))
+  } else {
+    result.is_empty()
+  }
 
   plan = @plan else return []
   portions.expand(plan.assignments[pass])
