@@ -15,6 +15,14 @@ pub type Station {
   catches: Map<PassId, Report> = Map(),  // For the passes that are open.
   outbox: Map<PassId, Unacknowledged> = Map(),
 }
+  // No damaged frame is kept, and nothing is filed under the wrong pass.
+  claim every pass, report in @catches { is_sound(report, pass) }
+  claim every pass, waiting in @outbox { is_sound(waiting.report, pass) }
+  claim every pass, command in @commands { command.plan.carrier == pass }
+
+spec fn is_sound(report: Report, pass: PassId) -> Bool {
+  report.pass == pass and every frame in report.frames { frame.is_intact() }
+}
 
 pub data Sending { report: Frozen<Report>, repeat_after: Int }
 
@@ -24,6 +32,8 @@ pub fn Station.hold(edit self, command: Command) { @commands[command.plan.carrie
 
 // Starts to listen, and returns the command to send up, if it came in time.
 pub fn Station.open(edit self, pass: PassId) -> Command? {
+  claim result == (old @commands).get(pass)
+
   @catches[pass] = Report { pass }
   @commands.swap_remove(pass)
 }
@@ -34,18 +44,33 @@ pub fn Station.hear_status(edit self, pass: PassId, status: Status) {
 
 // Returns false if the frame was damaged, and so was dropped.
 pub fn Station.hear_frame(edit self, pass: PassId, take frame: Frame) -> Bool {
+  claim result == (old frame).is_intact()
+  claim if result {
+    @catches[pass].frames == (old @catches)[pass].frames + [old frame]
+  }
+
   if not frame.is_intact() { return false }
   @catches[pass].frames.push(frame)
   true
 }
 
 pub fn Station.close(edit self, pass: PassId) {
+  claim @outbox.get(pass)?.report.value == (old @catches).get(pass)
+
   report = @catches.swap_remove(pass) else panic("a pass opens before it closes")
   @outbox[pass] = Unacknowledged { report: Frozen.of(report) }
 }
 
 // Returns a closed pass's report to send now, or none once it has been acknowledged.
 pub fn Station.send_report(edit self, pass: PassId) -> Sending? {
+  claim result?.report == (old @outbox).get(pass)?.report
+  claim if result is some(sending) { is_sound(sending.report, pass) }
+
+  // Sending a report doesn't use it up.
+  claim every other: PassId {
+    @outbox.get(other)?.report == (old @outbox).get(other)?.report
+  }
+
   edit waiting = @outbox.get(pass) else return none
   sending = Sending { report: waiting.report, repeat_after: @round_trip + waiting.pause }
   waiting.pause = min(2 * waiting.pause, longest_pause)
