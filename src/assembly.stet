@@ -7,6 +7,11 @@ import ./tally { FileTally }
 
 // A file's portions in order, with zeros in place of those that are missing.
 pub fn assemble(mission: Mission, archive: Archive, file: FileId) -> List<Payload> {
+  claim result.size == mission.portion_count(file)
+  claim every index, payload in result {
+    if archive.portions.get(Portion { file, index }) is some(stored) { payload == stored.payload }
+  }
+
   var payloads = portions.zeros(mission.files[file].bytes, mission.portion_bytes)
   for index in 0..payloads.size {
     if archive.portions.get(Portion { file, index }) is some(stored) {

@@ -23,10 +23,17 @@ fn with_fault(kind: Str, start: Int, end: Int) -> Text {
 fn with_tool(scene: fn()) {
   cut = with_fault("link", 101, 600)
   broken = with_fault("equipment", 101, 103).replace(`, "deadline": 500`, "")
+  dark = with_fault("equipment", 0, 900).replace(`, "uplink": true}]`, "}]")
   scenarios.run(
     main,
     autostart: false,
-    files: [("clear", clear), ("cut", cut), ("broken", broken), ("logs/a", "0123456789")],
+    files: [
+      ("clear", clear),
+      ("cut", cut),
+      ("broken", broken),
+      ("dark", dark),
+      ("logs/a", "0123456789"),
+    ],
     scene,
   )
 }
@@ -93,6 +100,15 @@ test "complete and partial files are saved apart" with scenarios {
     expect run_command("broken --logs logs --out two").exit_code == 1
     expect read_file_bytes("two/partial/a") == concat(["01234567", [0, 0]])
     expect read_file("two/complete/a") is none
+  })
+}
+
+test "a file of which nothing arrived isn't saved" with scenarios {
+  with_tool(() => {
+    result = run_command("dark --logs logs --out got")
+    expect result.exit_code == 1 and result.stdout.contains("still aboard: a[1-3]\n")
+    expect read_file("got/partial/a") is none and read_file("got/complete/a") is none
+    expect read_file("got/complete/b") == ""
   })
 }
 
