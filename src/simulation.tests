@@ -1,4 +1,5 @@
-// Checks the rules in NOTES.md on whole runs, from the journal alone.
+// Checks the rules in NOTES.md on whole runs.
+import ./audit { Audit }
 import ./mission { Pass }
 import ./network { Conditions, Fault }
 import ./samples { downlink, log_of, mission_of, random_scenario, uplink }
@@ -77,6 +78,52 @@ test "each recorded portion is always aboard or archived, with its own bytes" {
     // Whatever a station caught gets to the archive in the end.
     expect Set.of(outcome.contacts().flat_map(contact => portions.expand(contact.caught)))
       == archived
+  }
+}
+
+// Runs a scenario, and has the model judge each plan as it's made.
+fn audited(scenario: Scenario, seed: Int) -> Audit {
+  var world = World(scenario, seed), audit = Audit { mission: scenario.mission }
+  while world.agenda.pop(is_sooner) is some(next) {
+    world.now = next.at
+    world.perform(next.action)
+    if next.action is :deliver(_, :report(report)) { audit.reports.push(report.value) }
+    if next.action is :revise(_) {
+      some(:planned(plan, _)) = world.journal.last()?.event else panic("a plan is noted")
+      audit.check(plan)
+    }
+  }
+
+  audit
+}
+
+test "each plan has all that's known to be unreceived, as far as there's room, and nothing else" {
+  for seed in 0..1000 {
+    scenario = random_scenario(seed)
+    carriers = audited(scenario, seed).plans.map(plan => plan.carrier)
+    for pass, window in scenario.mission.passes {
+      site = scenario.mission.sites[window.station]
+      is_reachable = window.has_uplink and site.delay + site.jitter <= window.start
+      expect carriers.count(carrier => carrier == pass) == if is_reachable { 1 } else { 0 }
+    }
+  }
+}
+
+test "an uplink frees all that was archived when its plan was made" {
+  for seed in 0..1000 {
+    var unfreed = Set<Portion>(), owed = Map<PassId, Set<Portion>>()
+    for entry in run(random_scenario(seed), seed).journal {
+      match entry.event {
+        :reported(_, stored) => unfreed.extend(portions.expand(stored))
+        :planned(plan, _) => owed[plan.carrier] = unfreed
+        :contact(contact) => if contact.uplink is :delivered(_) {
+          freed = Set.of(portions.expand(contact.freed))
+          expect freed == owed[contact.pass].intersection(unfreed)
+          unfreed = unfreed.difference(freed)
+        }
+        :recorded(_, _) => {}
+      }
+    }
   }
 }
 
