@@ -127,11 +127,8 @@ fn Board.book_all(edit self, wanted: [Size]) {
     }
 
     edit left = unmet[request.file]
-    spec asked = left
     left = @book_earliest(rank, left)
     while left > 0 {
-      invariant left <= asked and (left == 0 or are_full(@loads, request.passes))
-
       moves = @find_room(rank, edit is_dead_end) else break
       left -= @apply(moves, left)
     }
@@ -145,9 +142,7 @@ fn Board.book_earliest(edit self, rank: Int, wanted: Size) -> Size {
   claim result <= wanted and (result == 0 or are_full(@loads, @requests[rank].passes))
 
   var left = wanted
-  for done, pass in @requests[rank].passes {
-    invariant left <= wanted and (left == 0 or are_full(@loads, @requests[rank].passes[..done]))
-
+  for pass in @requests[rank].passes {
     if left == 0 { break }
     left -= @loads[pass].book(rank, left)
   }

@@ -125,6 +125,8 @@ pub fn Planner.is_overdue(self, pass: PassId, now: Int) -> Bool {
 
 // Each file's portions that aren't stored, known to be lost, or expected from an earlier pass.
 fn Planner.wanted(self, carrier: PassId, now: Int) -> List<List<Run>> {
+  claim result.size == @mission.files.size and schedule.is_filed(result)
+
   var is_wanted =
     List.filled_by(@mission.files.size, file => List.filled(@mission.portion_count(file), true))
   for receipt in @archive.receipts {

@@ -19,6 +19,9 @@ pub spec fn covers(runs: [Run], portion: Portion) -> Bool {
   any run in runs { run.holds(portion) }
 }
 
+// How many times the runs list a portion.
+pub spec fn copies(runs: [Run], portion: Portion) -> Int { runs.count(run => run.holds(portion)) }
+
 pub fn total(runs: [Run]) -> Int { runs.sum(run => run.count) }
 
 pub fn expand(runs: [Run]) -> List<Portion> {
@@ -48,8 +51,28 @@ pub fn runs_of(portions: [Portion]) -> List<Run> {
 
 // The runs of those of a file's `count` portions whose indexes pass the test.
 pub fn runs_where(file: FileId, count: Int, is_chosen: fn(Int) -> Bool) -> List<Run> {
+  claim every run in result { run.file == file }
+  claim every portion: Portion {
+    copies(result, portion)
+      == if portion.file == file and 0 <= portion.index < count and is_chosen(portion.index) {
+        1
+      } else {
+        0
+      }
+  }
+
   var runs = List<Run>(), first = 0
   for index in 0..=count {
+    invariant 0 <= first <= index and every each in first..index { is_chosen(each) }
+    invariant every portion: Portion {
+      copies(runs, portion)
+        == if portion.file == file and 0 <= portion.index < first and is_chosen(portion.index) {
+          1
+        } else {
+          0
+        }
+    }
+
     if index < count and is_chosen(index) { continue }
     if first < index { runs.push(Run { file, first, count: index - first }) }
     first = index + 1

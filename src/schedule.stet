@@ -1,7 +1,9 @@
 // Divides the portions that are still wanted among the passes.
+part proofs/schedule
+
 import ./booking { Load, Request }
 import ./mission { FileId, Mission, PassId }
-import ./portions { Run }
+import ./portions { Portion, Run }
 
 // The window is long enough to send these portions at the pass's rate, even if all are full size.
 pub spec fn fits(mission: Mission, pass: Int, runs: [Run]) -> Bool {
@@ -10,64 +12,108 @@ pub spec fn fits(mission: Mission, pass: Int, runs: [Run]) -> Bool {
     <= (window.end - window.start) * window.bytes_per_second
 }
 
+// The window is too short for one portion more.
+spec fn is_full(mission: Mission, pass: Int, runs: [Run]) -> Bool {
+  window = mission.passes.get(pass) else return false
+  (runs.sum(run => run.count) + 1) * mission.portion_bytes
+    > (window.end - window.start) * window.bytes_per_second
+}
+
+// The pass isn't before the first that's allowed, and the file is recorded by the time that it
+// opens.
+pub spec fn can_carry(mission: Mission, first_pass: PassId, pass: PassId, file: FileId) -> Bool {
+  window = mission.passes.get(pass) else return false
+  log = mission.files.get(file) else return false
+  pass >= first_pass and log.recorded_at <= window.start
+}
+
+// Every pass that could carry the file is full.
+pub spec fn has_no_room(
+  mission: Mission,
+  first_pass: PassId,
+  assignments: [List<Run>],
+  file: FileId,
+) -> Bool {
+  every pass in 0..mission.passes.size {
+    not can_carry(mission, first_pass, pass, file)
+      or (assignments.get(pass) is some(runs) and is_full(mission, pass, runs))
+  }
+}
+
+pub spec fn times_assigned(assignments: [List<Run>], portion: Portion) -> Int {
+  assignments.sum(runs => portions.copies(runs, portion))
+}
+
+// How many times a portion is listed among its own file's runs.
+pub spec fn times_listed(by_file: [List<Run>], portion: Portion) -> Int {
+  runs = by_file.get(portion.file) else return 0
+  portions.copies(runs, portion)
+}
+
+pub spec fn is_filed(by_file: [List<Run>]) -> Bool {
+  every file, runs in by_file {
+    every run in runs { run.file == file }
+  }
+}
+
 // Returns the runs that each of the mission's passes should send, using none before `first_pass`.
 // `wanted` has the runs of each file.
 pub fn assign(mission: Mission, first_pass: PassId, wanted: [List<Run>]) -> List<List<Run>> {
+  proved require wanted.size == mission.files.size and is_filed(wanted)
   claim result.size == mission.passes.size
   claim every pass, runs in result { fits(mission, pass, runs) }
   claim every pass, runs in result { pass >= first_pass or runs.is_empty() }
+  claim every pass, runs in result {
+    every run in runs { can_carry(mission, first_pass, pass, run.file) }
+  }
+
+  // It assigns nothing but what's wanted, and all of that unless there's no room.
+  claim every portion: Portion {
+    times_assigned(result, portion) <= times_listed(wanted, portion)
+  }
+
+  claim every portion: Portion {
+    times_assigned(result, portion) == times_listed(wanted, portion)
+      or has_no_room(mission, first_pass, result, portion.file)
+  }
 
   counts = wanted.map(runs => Size(portions.total(runs)))
   requests = ranked_requests(mission, first_pass, counts)
   slots = List.filled_by(mission.passes.size, pass => mission.slots(pass))
   var waiting = wanted.map(runs => runs.reversed()), assignments = List<List<Run>>()
-  for pass, load in booking.share_out(requests, counts, slots) {
-    assignments.push(if pass < first_pass { [] } else { fill(load, requests, edit waiting) })
+  loads = booking.share_out(requests, counts, slots)
+  prove every pass, load in loads {
+    every rank, _ in load.shares {
+      0 <= rank < requests.size and can_carry(mission, first_pass, pass, requests[rank].file)
+    }
   }
+
+  for pass, load in loads {
+    invariant assignments.size == pass and waiting.size == wanted.size and is_filed(waiting)
+    invariant every done, runs in assignments {
+      runs.sum(run => run.count) + loads[done].room == slots[done]
+    }
+
+    invariant every done, runs in assignments {
+      (done >= first_pass or runs.is_empty())
+        and every run in runs { can_carry(mission, first_pass, done, run.file) }
+    }
+
+    invariant every portion: Portion {
+      times_assigned(assignments, portion) + times_listed(waiting, portion)
+        == times_listed(wanted, portion)
+    }
+
+    invariant every file, runs in waiting {
+      runs.sum(run => run.count) + booking.granted(loads[..pass], requests, file) == counts[file]
+    }
+
+    assignments.push(fill(load, requests, edit waiting))
+  }
+
+  prove every pass, runs in assignments { loads[pass].room > 0 or is_full(mission, pass, runs) }
 
   assignments
-}
-
-// The deadline that the pass would meet for this file, even if its report is as slow as can be.
-spec fn deadline_met(mission: Mission, file: FileId, pass: PassId) -> Int? {
-  deadline = try (try mission.files.get(file)).deadline
-  window = try mission.passes.get(pass)
-  site = try mission.sites.get(window.station)
-  if window.end + site.delay + site.jitter <= deadline { deadline } else { none }
-}
-
-spec fn urgency(mission: Mission, request: Request) -> Int? {
-  deadline_met(mission, request.file, try request.passes.first())
-}
-
-// The request's passes all meet its file's deadline, or none of them does.
-spec fn is_uniform(mission: Mission, request: Request) -> Bool {
-  every pass in request.passes {
-    deadline_met(mission, request.file, pass) == urgency(mission, request)
-  }
-}
-
-spec fn is_by_file(requests: [Request]) -> Bool {
-  every j in 0..requests.size {
-    every i in 0..j { requests[i].file < requests[j].file }
-  }
-}
-
-// Priority comes first, then the earliest deadline that can be met, and then the file's position.
-spec fn outranks(mission: Mission, a: Request, b: Request) -> Bool {
-  first = mission.files.get(a.file) else return false
-  second = mission.files.get(b.file) else return false
-  first.priority > second.priority
-    or (first.priority == second.priority and is_more_urgent(mission, a, b))
-}
-
-spec fn is_more_urgent(mission: Mission, a: Request, b: Request) -> Bool {
-  match (urgency(mission, a), urgency(mission, b)) {
-    (some(due), some(other_due)) => due < other_due or (due == other_due and a.file < b.file)
-    (some(_), none) => true
-    (none, some(_)) => false
-    (none, none) => a.file < b.file
-  }
 }
 
 // Within a priority, deadlines that can be met come first. Data that will be late then competes
@@ -79,6 +125,19 @@ fn ranked_requests(mission: Mission, first_pass: PassId, counts: [Size]) -> List
   }
 
   claim every request in result { is_uniform(mission, request) }
+
+  // A file that wants anything asks for every pass that can carry it, and for no other.
+  claim every request in result {
+    every pass in request.passes { can_carry(mission, first_pass, pass, request.file) }
+  }
+
+  claim every file in 0..mission.files.size {
+    every pass in 0..mission.passes.size {
+      counts.get(file) == 0
+        or not can_carry(mission, first_pass, pass, file)
+        or is_requested(result, file, pass)
+    }
+  }
 
   var urgent = List<Request>(), unhurried = List<Request>()
   for file, log in mission.files {
@@ -95,11 +154,30 @@ fn ranked_requests(mission: Mission, first_pass: PassId, counts: [Size]) -> List
     }
 
     invariant is_by_file(urgent) and is_by_file(unhurried)
+    invariant every request in urgent {
+      every pass in request.passes { can_carry(mission, first_pass, pass, request.file) }
+    }
+
+    invariant every request in unhurried {
+      every pass in request.passes { can_carry(mission, first_pass, pass, request.file) }
+    }
+
+    invariant every done in 0..file {
+      every pass in 0..mission.passes.size {
+        counts.get(done) == 0
+          or not can_carry(mission, first_pass, pass, done)
+          or is_requested(urgent, done, pass)
+          or is_requested(unhurried, done, pass)
+      }
+    }
 
     if counts[file] == 0 { continue }
     var in_time = List<PassId>(), others = List<PassId>()
     for pass in first_pass..mission.passes.size {
       invariant every each in in_time { deadline_met(mission, file, each) is not none }
+      invariant every each in 0..pass {
+        not can_carry(mission, first_pass, each, file) or in_time.has(each) or others.has(each)
+      }
 
       if mission.passes[pass].start < log.recorded_at { continue }
       meets_deadline = log.deadline is not none and log.is_in_time(mission.report_due(pass))
@@ -119,12 +197,42 @@ fn ranked_requests(mission: Mission, first_pass: PassId, counts: [Size]) -> List
 
 // Puts portions in a pass's booked slots, most important first. `waiting` has each file's runs.
 fn fill(load: Load, requests: [Request], edit waiting: [List<Run>]) -> List<Run> {
-  claim result.sum(run => run.count) <= load.slots
+  proved require is_filed(waiting)
+  claim is_filed(waiting)
+  claim result.sum(run => run.count) + load.room == load.slots
+  claim every run in result {
+    any rank, _ in load.shares { requests.get(rank)?.file == run.file }
+  }
+
+  claim every portion: Portion {
+    portions.copies(result, portion) + times_listed(waiting, portion)
+      == times_listed(old waiting, portion)
+  }
+
+  claim every file, runs in waiting {
+    runs.sum(run => run.count) + booking.held(load, requests, file)
+      == (old waiting)[file].sum(run => run.count)
+  }
 
   var runs = List<Run>()
   shares = load.shares.entry_list().sorted_by(share => share.key)
   for done, share in shares {
     invariant runs.sum(run => run.count) == shares[..done].sum(each => each.value)
+    invariant is_filed(waiting)
+    invariant every run in runs {
+      any rank, _ in load.shares { requests.get(rank)?.file == run.file }
+    }
+
+    invariant every portion: Portion {
+      portions.copies(runs, portion) + times_listed(waiting, portion)
+        == times_listed(old waiting, portion)
+    }
+
+    invariant every file, left in waiting {
+      left.sum(run => run.count)
+          + shares[..done].sum(each => booking.slots_for(file, requests, each.key, each.value))
+        == (old waiting)[file].sum(run => run.count)
+    }
 
     runs.append(take_portions(edit waiting[requests[share.key].file], share.value))
   }
@@ -135,10 +243,26 @@ fn fill(load: Load, requests: [Request], edit waiting: [List<Run>]) -> List<Run>
 // Removes the next `count` portions from a list that has its next run last.
 fn take_portions(edit waiting: List<Run>, count: Size) -> List<Run> {
   claim result.sum(run => run.count) == count
+  claim waiting.sum(run => run.count) + count == (old waiting).sum(run => run.count)
+  claim every portion: Portion {
+    portions.copies(result, portion) + portions.copies(waiting, portion)
+      == portions.copies(old waiting, portion)
+  }
+
+  claim every file: FileId {
+    if (old waiting).all(run => run.file == file) {
+      result.all(run => run.file == file) and waiting.all(run => run.file == file)
+    }
+  }
 
   var taken = List<Run>(), left = count
   while left > 0 {
     invariant taken.sum(run => run.count) + left == count
+    invariant waiting.sum(run => run.count) + count - left == (old waiting).sum(run => run.count)
+    invariant every portion: Portion {
+      portions.copies(taken, portion) + portions.copies(waiting, portion)
+        == portions.copies(old waiting, portion)
+    }
 
     next = waiting.pop() else panic("a file is booked no more slots than it asked for")
     part = min(left, next.count)
