@@ -37,6 +37,26 @@ pub type Planner {
   overflowed: Set<Run> = Set(),
 }
 
+// The planner has no reason yet to doubt that this pass is bringing the portion down.
+spec fn Planner.expects(self, portion: Portion, pass: PassId, now: Int) -> Bool {
+  window = @mission.passes.get(pass) else return false
+  site = @mission.sites.get(window.station) else return false
+  plan = issued.plan_expected_in(@history, pass) else return false
+  not @reported.has(pass)
+    and now <= window.end + site.delay + site.jitter
+    and plan.assignments.get(pass) is some(runs)
+    and portions.covers(runs, portion)
+}
+
+// The portion is part of a log, and isn't stored, known to be lost, or expected before `carrier`.
+spec fn Planner.needs(self, portion: Portion, carrier: PassId, now: Int) -> Bool {
+  log = @mission.files.get(portion.file) else return false
+  0 <= portion.index < log.bytes.ceil_div(@mission.portion_bytes)
+    and not @archive.portions.has(portion)
+    and not portions.covers(@overflowed.keys(), portion)
+    and not any pass in 0..carrier { @expects(portion, pass, now) }
+}
+
 pub fn Planner.new(mission: Mission) -> Planner { Planner { mission } }
 
 // When to send a pass its command. The plan is made at the first of these times, which is late so
@@ -111,6 +131,33 @@ pub fn Planner.revise(edit self, carrier: PassId, now: Int) -> Command? {
       and every receipt in command.receipts { @archive.portions.has(receipt.portion()) }
   }
 
+  // The plan has each portion that's needed once, unless there's no room for it, and has no other.
+  claim if result is some(command) {
+    every portion: Portion {
+      match schedule.times_assigned(command.plan.assignments, portion) {
+        0 => not (old self).needs(portion, carrier, now)
+          or schedule.has_no_room(@mission, carrier, command.plan.assignments, portion.file)
+        1 => (old self).needs(portion, carrier, now)
+        else => false
+      }
+    }
+  }
+
+  claim if result is some(command) {
+    every pass, runs in command.plan.assignments {
+      every run in runs { schedule.can_carry(@mission, carrier, pass, run.file) }
+    }
+  }
+
+  // It's remembered as the newest plan, and nothing else that the planner knows changes.
+  claim identical(self, Planner { ..old self, history: @history })
+  claim match result {
+    some(command) => command.plan.number == @history.size
+      and @history
+        == old @history + [Issued { plan: command.plan, receipt_count: @archive.receipts.size }]
+    none => @history == old @history
+  }
+
   if not @mission.can_instruct(carrier, now) { return none }
   assignments = schedule.assign(@mission, carrier, @wanted(carrier, now))
   plan = Frozen.of(Plan { number: @history.size + 1, made_at: now, carrier, assignments })
@@ -126,14 +173,35 @@ pub fn Planner.is_overdue(self, pass: PassId, now: Int) -> Bool {
 // Each file's portions that aren't stored, known to be lost, or expected from an earlier pass.
 fn Planner.wanted(self, carrier: PassId, now: Int) -> List<List<Run>> {
   claim result.size == @mission.files.size and schedule.is_filed(result)
+  claim every portion: Portion {
+    schedule.times_listed(result, portion) == if @needs(portion, carrier, now) { 1 } else { 0 }
+  }
 
   var is_wanted =
     List.filled_by(@mission.files.size, file => List.filled(@mission.portion_count(file), true))
-  for receipt in @archive.receipts {
+  for done, receipt in @archive.receipts {
+    invariant has_a_flag_for_each(is_wanted, @mission)
+    invariant every file, flags in is_wanted {
+      every index, flag in flags {
+        flag
+          == not any each in @archive.receipts[..done] { each.portion() == Portion { file, index } }
+      }
+    }
+
     is_wanted[receipt.portion().file][receipt.portion().index] = false
   }
 
-  for run in @overflowed.keys() + @expected_before(carrier, now) {
+  unwanted = @overflowed.keys() + @expected_before(carrier, now)
+  for done, run in unwanted {
+    invariant has_a_flag_for_each(is_wanted, @mission)
+    invariant every file, flags in is_wanted {
+      every index, flag in flags {
+        flag
+          == not (@archive.portions.has(Portion { file, index })
+            or portions.covers(unwanted[..done], Portion { file, index }))
+      }
+    }
+
     is_wanted[run.file][run.first..run.first + run.count].fill(false)
   }
 
@@ -143,9 +211,23 @@ fn Planner.wanted(self, carrier: PassId, now: Int) -> List<List<Run>> {
   )
 }
 
+spec fn has_a_flag_for_each(flags: [List<Bool>], mission: Mission) -> Bool {
+  flags.size == mission.files.size and every file, log in mission.files {
+    flags[file].size == log.bytes.ceil_div(mission.portion_bytes)
+  }
+}
+
 fn Planner.expected_before(self, carrier: PassId, now: Int) -> List<Run> {
+  claim every portion: Portion {
+    portions.covers(result, portion) == any pass in 0..carrier { @expects(portion, pass, now) }
+  }
+
   var expected = List<Run>()
   for pass in 0..carrier {
+    invariant every portion: Portion {
+      portions.covers(expected, portion) == any done in 0..pass { @expects(portion, done, now) }
+    }
+
     if @reported.has(pass) or @is_overdue(pass, now) { continue }
     plan = issued.plan_expected_in(@history, pass) else continue
     expected.extend(plan.assignments[pass])
