@@ -1,6 +1,6 @@
 // All that the nodes say to each other.
 import crc
-import ./archive { Receipt }
+import ./archive { Archive, Receipt }
 import ./mission { PassId }
 import ./portions { Payload, Portion, Run }
 
@@ -13,6 +13,10 @@ pub data Plan {
 
 // Goes from the planner, through the carrier's station, to the satellite.
 pub data Command { plan: Frozen<Plan>, receipts: List<Receipt> }
+
+pub spec fn Command.is_backed_by(self, archive: Archive) -> Bool {
+  every receipt in @receipts { archive.portions.has(receipt.portion()) }
+}
 
 // The satellite's account of itself during a pass.
 pub data Status {

@@ -69,6 +69,28 @@ type World {
   journal: List<Entry> = [],
   peak_used: Int = 0,
 }
+  // No command, on a link or at a station, has a receipt for anything that the planner hasn't
+  // stored.
+  claim every next in @agenda.items() { is_backed_by(next.action, @planner.archive) }
+  claim every station in @stations { station.is_backed_by(@planner.archive) }
+
+  // A portion leaves the recorder only if it's in the archive, and then it stays there.
+  claim every method except [station_of] {
+    every portion, _ in old @satellite.recorder {
+      @satellite.recorder.has(portion) or @planner.archive.portions.has(portion)
+    }
+  }
+
+  claim every method except [station_of] {
+    every portion, _ in old @planner.archive.portions { @planner.archive.portions.has(portion) }
+  }
+
+spec fn is_backed_by(action: Action, archive: Archive) -> Bool {
+  match action {
+    :send_command(_, command) | :deliver(_, :command(command)) => command.is_backed_by(archive)
+    else => true
+  }
+}
 
 // Runs until every pass is over and every report is acknowledged.
 pub fn run(scenario: Scenario, seed: Int) -> Outcome {
@@ -109,6 +131,8 @@ fn World.new(scenario: Scenario, seed: Int) -> World {
 }
 
 fn World.perform(edit self, action: Action) {
+  proved require is_backed_by(action, @planner.archive)
+
   match action {
     :record(file) => {
       kept = @satellite.record(file, @logs[file])
@@ -140,6 +164,8 @@ fn World.send_report(edit self, pass: PassId) {
 }
 
 fn World.deliver(edit self, pass: PassId, message: Message) {
+  proved require is_backed_by(:deliver(pass, message), @planner.archive)
+
   match message {
     :command(command) => @station_of(pass).hold(command)
     :acknowledgment => @station_of(pass).hear_acknowledgment(pass)
@@ -186,6 +212,8 @@ fn World.fly(edit self, pass: PassId) {
 
 // Also returns the portions that the command freed.
 fn World.send_up(edit self, pass: PassId, held: Command?) -> (Uplink, List<Portion>) {
+  proved require held is not some(command) or command.is_backed_by(@planner.archive)
+
   window = @mission.passes[pass]
   if not window.has_uplink { return (:unavailable, []) }
   command = held else return (:no_command, [])
@@ -195,6 +223,8 @@ fn World.send_up(edit self, pass: PassId, held: Command?) -> (Uplink, List<Porti
 
 // Puts a message, going either way, on the link between the planner and the pass's station.
 fn World.send(edit self, pass: PassId, message: Message) {
+  proved require is_backed_by(:deliver(pass, message), @planner.archive)
+
   for at in @network.arrivals(@mission, @mission.passes[pass].station, @now) {
     @schedule(at, :deliver(pass, message))
   }
@@ -203,6 +233,8 @@ fn World.send(edit self, pass: PassId, message: Message) {
 fn World.station_of(self, pass: PassId) -> edit Station { @stations[@mission.passes[pass].station] }
 
 fn World.schedule(edit self, at: Int, take action: Action) {
+  proved require is_backed_by(action, @planner.archive)
+
   @agenda.push(Scheduled { at, sequence: @next_sequence, action }, is_sooner)
   @next_sequence += 1
 }

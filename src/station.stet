@@ -1,5 +1,6 @@
 // A ground station's rules. It holds each command for its pass, and repeats each report until the
 // planner acknowledges it.
+import ./archive { Archive }
 import ./messages { Command, Frame, Report, Status }
 import ./mission { PassId, Site }
 
@@ -22,6 +23,10 @@ pub type Station {
 
 spec fn is_sound(report: Report, pass: PassId) -> Bool {
   report.pass == pass and every frame in report.frames { frame.is_intact() }
+}
+
+pub spec fn Station.is_backed_by(self, archive: Archive) -> Bool {
+  every _, command in @commands { command.is_backed_by(archive) }
 }
 
 pub data Sending { report: Frozen<Report>, repeat_after: Int }
