@@ -20,6 +20,10 @@ pub type Archive {
     any receipt in @receipts { receipt.portion() == portion }
   }
 
+pub spec fn Archive.is_true_to(self, logs: [List<Payload>]) -> Bool {
+  every portion, stored in @portions { portions.is_original(logs, portion, stored.payload) }
+}
+
 pub fn Archive.new() -> Archive { Archive {} }
 
 // Returns false if the portion was here already.

@@ -3,6 +3,8 @@ import io
 import ./archive { Archive }
 import ./mission { FileId, Mission }
 import ./portions { Payload, Portion }
+import ./scenario { Scenario }
+import ./simulation
 import ./tally { FileTally }
 
 // A file's portions in order, with zeros in place of those that are missing.
@@ -20,6 +22,18 @@ pub fn assemble(mission: Mission, archive: Archive, file: FileId) -> List<Payloa
   }
 
   payloads
+}
+
+// After any run, a file that's called complete is the one that was recorded.
+pub proof fn complete_is_original(scenario: Scenario, seed: Int, file: FileId) {
+  require 0 <= file < scenario.mission.files.size and file < scenario.logs.size
+  require scenario.logs[file].size == scenario.mission.portion_count(file)
+
+  claim if simulation.run(scenario, seed) returns outcome
+      and tally.files(scenario.mission, outcome) returns tallies
+      and assemble(scenario.mission, outcome.archive, file) returns assembled {
+    not tallies[file].is_complete() or assembled == scenario.logs[file]
+  }
 }
 
 // The folder has to be new or empty, so that no input is overwritten, and no file from an earlier

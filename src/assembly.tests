@@ -1,5 +1,4 @@
 import ./samples { random_scenario }
-import ./simulation
 
 test "a complete file is the recorded one, and a partial one has zeros in its gaps" {
   for seed in 0..500 {

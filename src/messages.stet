@@ -34,3 +34,7 @@ pub fn Frame.is_intact(self) -> Bool { crc.crc32(0, @payload) == @checksum }
 
 // What a station caught in one pass. It has no status if it never heard the satellite.
 pub data Report { pass: PassId, status: Status? = none, frames: List<Frame> = [] }
+
+pub spec fn Report.is_true_to(self, logs: [List<Payload>]) -> Bool {
+  every frame in @frames { portions.is_original(logs, frame.portion, frame.payload) }
+}

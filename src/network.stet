@@ -1,4 +1,5 @@
 // The simulated world between the nodes: the ground links, and the radio during a pass.
+import crc
 import random
 import ./messages { Frame }
 import ./mission { Mission, Pass, PassId, Seconds, StationId }
@@ -52,6 +53,11 @@ pub fn Network.is_heard(edit self, station: StationId, now: Int) -> Bool {
 
 // What reaches the station of frames that are sent back to back from the start of a pass.
 pub fn Network.downlink(edit self, mission: Mission, pass: PassId, frames: [Frame]) -> List<Frame> {
+  // A frame either arrives as it was sent, or fails its checksum.
+  claim if frames.all(frame => frame.is_intact()) {
+    every frame in result { frames.has(frame) or not frame.is_intact() }
+  }
+
   Pass { station, start, end, bytes_per_second, .. } = mission.passes[pass]
   faults = @conditions[station].faults.filter(fault => fault.overlaps(start, end))
   var received = List<Frame>()
@@ -84,8 +90,11 @@ fn signal(edit rng: random.Rng, faults: [Fault], from: Int, until: Int) -> Signa
 }
 
 fn garble(edit rng: random.Rng, frame: Frame) -> Frame {
+  claim not (frame.is_intact() and result.is_intact())
+
   var bytes = copy frame.payload.value
   at = rng.below(bytes.size)
+  proof crc.crc32_shows_change(0, bytes, at, ~bytes[at])
   bytes[at] = ~bytes[at]
   Frame { ..frame, payload: Frozen.of(bytes) }
 }

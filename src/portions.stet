@@ -8,6 +8,11 @@ Portion is Ordered
 // A portion's bytes. The nodes pass them around without copying them.
 pub type Payload = Frozen<List<u8>>
 
+// These are the portion's own bytes. `logs` has the portions of each file.
+pub spec fn is_original(logs: [List<Payload>], portion: Portion, payload: Payload) -> Bool {
+  logs.get(portion.file) is some(log) and log.get(portion.index) == payload
+}
+
 // Consecutive portions of one file.
 pub data Run { file: FileId, first: Int, count: Size }
 

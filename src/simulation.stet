@@ -74,6 +74,14 @@ type World {
   claim every next in @agenda.items() { is_backed_by(next.action, @planner.archive) }
   claim every station in @stations { station.is_backed_by(@planner.archive) }
 
+  // Every copy of a portion, wherever it's kept, has the bytes that were recorded.
+  claim every portion, payload in @satellite.recorder {
+    portions.is_original(@logs, portion, payload)
+  }
+  claim every station in @stations { station.is_true_to(@logs) }
+  claim every next in @agenda.items() { is_true_to(next.action, @logs) }
+  claim @planner.archive.is_true_to(@logs)
+
   // A portion leaves the recorder only if it's in the archive, and then it stays there.
   claim every method except [station_of] {
     every portion, _ in old @satellite.recorder {
@@ -92,8 +100,14 @@ spec fn is_backed_by(action: Action, archive: Archive) -> Bool {
   }
 }
 
+spec fn is_true_to(action: Action, logs: [List<Payload>]) -> Bool {
+  action is not :deliver(_, :report(report)) or report.is_true_to(logs)
+}
+
 // Runs until every pass is over and every report is acknowledged.
 pub fn run(scenario: Scenario, seed: Int) -> Outcome {
+  claim result.archive.is_true_to(scenario.logs)
+
   var world = World(scenario, seed)
   while world.agenda.pop(is_sooner) is some(next) {
     world.now = next.at
@@ -131,7 +145,7 @@ fn World.new(scenario: Scenario, seed: Int) -> World {
 }
 
 fn World.perform(edit self, action: Action) {
-  proved require is_backed_by(action, @planner.archive)
+  proved require is_backed_by(action, @planner.archive) and is_true_to(action, @logs)
 
   match action {
     :record(file) => {
@@ -165,6 +179,7 @@ fn World.send_report(edit self, pass: PassId) {
 
 fn World.deliver(edit self, pass: PassId, message: Message) {
   proved require is_backed_by(:deliver(pass, message), @planner.archive)
+  proved require is_true_to(:deliver(pass, message), @logs)
 
   match message {
     :command(command) => @station_of(pass).hold(command)
@@ -224,6 +239,7 @@ fn World.send_up(edit self, pass: PassId, held: Command?) -> (Uplink, List<Porti
 // Puts a message, going either way, on the link between the planner and the pass's station.
 fn World.send(edit self, pass: PassId, message: Message) {
   proved require is_backed_by(:deliver(pass, message), @planner.archive)
+  proved require is_true_to(:deliver(pass, message), @logs)
 
   for at in @network.arrivals(@mission, @mission.passes[pass].station, @now) {
     @schedule(at, :deliver(pass, message))
@@ -233,7 +249,7 @@ fn World.send(edit self, pass: PassId, message: Message) {
 fn World.station_of(self, pass: PassId) -> edit Station { @stations[@mission.passes[pass].station] }
 
 fn World.schedule(edit self, at: Int, take action: Action) {
-  proved require is_backed_by(action, @planner.archive)
+  proved require is_backed_by(action, @planner.archive) and is_true_to(action, @logs)
 
   @agenda.push(Scheduled { at, sequence: @next_sequence, action }, is_sooner)
   @next_sequence += 1

@@ -3,6 +3,7 @@
 import ./archive { Archive }
 import ./messages { Command, Frame, Report, Status }
 import ./mission { PassId, Site }
+import ./portions { Payload }
 
 // The pause before a report is repeated doubles from the first of these to the second.
 const first_pause = 10
@@ -27,6 +28,11 @@ spec fn is_sound(report: Report, pass: PassId) -> Bool {
 
 pub spec fn Station.is_backed_by(self, archive: Archive) -> Bool {
   every _, command in @commands { command.is_backed_by(archive) }
+}
+
+pub spec fn Station.is_true_to(self, logs: [List<Payload>]) -> Bool {
+  (every _, report in @catches { report.is_true_to(logs) })
+    and every _, waiting in @outbox { waiting.report.is_true_to(logs) }
 }
 
 pub data Sending { report: Frozen<Report>, repeat_after: Int }
