@@ -93,6 +93,37 @@ type World {
     every portion, _ in old @planner.archive.portions { @planner.archive.portions.has(portion) }
   }
 
+  // Nor is a loss forgotten, or a log that's still to come.
+  claim every method except [station_of] {
+    every lost in old @satellite.overflowed { @satellite.overflowed.has(lost) }
+  }
+
+  claim every method except [station_of] {
+    every file: FileId { not (old self).will_record(file) or @will_record(file) }
+  }
+
+// Each of a log's portions is in the archive, still aboard, or noted as lost to a full recorder.
+pub spec fn is_accounted_for(
+  file: FileId,
+  count: Int,
+  archive: Archive,
+  satellite: Satellite,
+) -> Bool {
+  every index in 0..count {
+    archive.portions.has(Portion { file, index })
+      or satellite.recorder.has(Portion { file, index })
+      or portions.covers(satellite.overflowed, Portion { file, index })
+  }
+}
+
+spec fn World.has_recorded(self, file: FileId) -> Bool {
+  @logs.get(file) is some(log) and is_accounted_for(file, log.size, @planner.archive, @satellite)
+}
+
+spec fn World.will_record(self, file: FileId) -> Bool {
+  any next in @agenda.items() { next.action is :record(due) and due == file }
+}
+
 spec fn is_backed_by(action: Action, archive: Archive) -> Bool {
   match action {
     :send_command(_, command) | :deliver(_, :command(command)) => command.is_backed_by(archive)
@@ -108,8 +139,18 @@ spec fn is_true_to(action: Action, logs: [List<Payload>]) -> Bool {
 pub fn run(scenario: Scenario, seed: Int) -> Outcome {
   claim result.archive.is_true_to(scenario.logs)
 
+  // No data vanishes.
+  claim every file in 0..scenario.mission.files.size {
+    scenario.logs.get(file) is some(log)
+      and is_accounted_for(file, log.size, result.archive, result.satellite)
+  }
+
   var world = World(scenario, seed)
   while world.agenda.pop(is_sooner) is some(next) {
+    invariant every file in 0..scenario.mission.files.size {
+      world.has_recorded(file) or world.will_record(file)
+    }
+
     world.now = next.at
     world.perform(next.action)
     world.peak_used = max(world.peak_used, world.satellite.used)
@@ -124,6 +165,9 @@ pub fn run(scenario: Scenario, seed: Int) -> Outcome {
 }
 
 fn World.new(scenario: Scenario, seed: Int) -> World {
+  claim result.logs == scenario.logs
+  claim every file in 0..scenario.mission.files.size { result.will_record(file) }
+
   mission = scenario.mission
   var world = World {
     mission,
@@ -146,6 +190,8 @@ fn World.new(scenario: Scenario, seed: Int) -> World {
 
 fn World.perform(edit self, action: Action) {
   proved require is_backed_by(action, @planner.archive) and is_true_to(action, @logs)
+  claim if action is :record(file) { @has_recorded(file) }
+  claim every file: FileId { not (old self).has_recorded(file) or @has_recorded(file) }
 
   match action {
     :record(file) => {
@@ -250,6 +296,7 @@ fn World.station_of(self, pass: PassId) -> edit Station { @stations[@mission.pas
 
 fn World.schedule(edit self, at: Int, take action: Action) {
   proved require is_backed_by(action, @planner.archive) and is_true_to(action, @logs)
+  claim if old action is :record(file) { @will_record(file) }
 
   @agenda.push(Scheduled { at, sequence: @next_sequence, action }, is_sooner)
   @next_sequence += 1

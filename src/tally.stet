@@ -30,6 +30,11 @@ pub fn FileTally.is_in_time(self) -> Bool {
 }
 
 pub fn FileTally.runs(self, fate: Fate) -> List<Run> {
+  claim every portion: Portion {
+    portions.covers(result, portion)
+      == (portion.file == @file and @fates.get(portion.index) == fate)
+  }
+
   portions.runs_where(@file, @fates.size, index => @fates[index] == fate)
 }
 
