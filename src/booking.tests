@@ -1,3 +1,5 @@
+import random
+
 type Few = Int where 0 <= it <= 6
 
 // The file in each booked slot, pass by pass. Each request is a file and its passes.
@@ -53,5 +55,27 @@ test "no sharing could do better" (asked: List<(Few, [Bool; 5])>, room: [Few; 5]
     expect request.passes.sum(pass => shares[pass]) == shares.sum()
     expect shares.sum() <= wanted[rank]
     expect shares.sum() == wanted[rank] or request.passes.all(pass => loads[pass].room == 0)
+  }
+}
+
+test "no request is left behind a less important one that it could trade with" {
+  for seed in 0..2000 {
+    var rng = random.new(seed)
+    requests = List.filled_by(8, file => Request {
+      file,
+      passes: [0, 1, 2, 3, 4, 5].filter(_ => rng.chance(0.6)),
+    })
+
+    wanted = List.filled_by(8, _ => Size(rng.below(4)))
+    loads = share_out(requests, wanted, List.filled_by(6, _ => rng.below(4)))
+    for later, load in loads {
+      for rank, _ in load.shares {
+        for earlier in requests[rank].passes.filter(pass => pass < later) {
+          expect loads[earlier].shares.all(
+            (other, _) => other <= rank or not requests[other].passes.has(later)
+          )
+        }
+      }
+    }
   }
 }

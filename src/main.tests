@@ -1,5 +1,7 @@
 // These tests run the real main on a simulated machine.
-import server/scenarios { CommandResult, check_concurrent, read_file, read_file_bytes, run_command }
+import server/scenarios {
+  CommandResult, check_concurrent, read_file, read_file_bytes, run_command, write_file,
+}
 
 const clear = `
   {
@@ -81,6 +83,15 @@ test "missing data is listed even if it has no deadline" with scenarios {
   })
 }
 
+test "the seed picks the delays, and is 1 unless it's given" with scenarios {
+  with_tool(() => {
+    write_file("jittery", clear.replace(`"delay": 5`, `"jitter": 90`))
+    usual = run_command("jittery --logs logs")
+    expect run_command("jittery --logs logs --seed 1") == usual
+    expect run_command("jittery --logs logs --seed 2").stdout != usual.stdout
+  })
+}
+
 fn refusal(message: Str) -> CommandResult {
   CommandResult { exit_code: 2, stderr: "downlink: {message}\n" }
 }
@@ -88,6 +99,7 @@ fn refusal(message: Str) -> CommandResult {
 test "input that can't be used exits with 2" with scenarios {
   with_tool(() => {
     expect run_command("x") == refusal(`"x": no such file or folder`)
+    expect run_command("clear --seed many").exit_code == 2
     expect run_command("clear") == refusal(`the file a needs "bytes", or --logs`)
     expect run_command("clear --logs .") == refusal(`"./a": no such file or folder`)
   })
@@ -100,6 +112,13 @@ test "complete and partial files are saved apart" with scenarios {
     expect run_command("broken --logs logs --out two").exit_code == 1
     expect read_file_bytes("two/partial/a") == concat(["01234567", [0, 0]])
     expect read_file("two/complete/a") is none
+  })
+}
+
+test "a file that's complete but late is saved as complete" with scenarios {
+  with_tool(() => {
+    expect run_command("cut --logs logs --out got").exit_code == 1
+    expect read_file("got/complete/a") == "0123456789" and read_file("got/partial/a") is none
   })
 }
 

@@ -48,6 +48,17 @@ test "every field is read, and passes are put in order" {
   }
 }
 
+test "weather with no loss_percent garbles everything" {
+  scenario = parsed(valid.replace(`, "loss_percent": 40`, ""))
+  expect scenario.conditions[1].faults.map(fault => fault.trouble) == [:weather(100)]
+}
+
+test "a log has as many portions as the mission says" (contents: List<u8>, bytes: u8) {
+  scenario = parse(valid.replace(`"bytes": 5`, "\"bytes\": {bytes}"), _ => contents)
+  expect scenario.mission.files.map(file => Int(file.bytes)) == [Int(bytes), contents.size]
+  for file, log in scenario.logs { expect log.size == scenario.mission.portion_count(file) }
+}
+
 test "mistakes are named" {
   expect complaint(`"b"`, `"a"`) == "two files are named a"
   expect complaint("south", "north") == "two stations are named north"

@@ -8,17 +8,16 @@ fn Outcome.contacts(self) -> List<Contact> {
   @journal.filter_map(entry => if entry.event is :contact(contact) { contact } else { none })
 }
 
-fn four_portions(passes: [Pass], near_faults: [Fault]) -> Outcome {
+fn small_scenario(passes: [Pass], near_faults: [Fault]) -> Scenario {
   conditions: List<Conditions> = [Conditions { faults: near_faults }, Conditions {}]
-  run(
-    Scenario {
-      mission: mission_of([log_of(4)], passes),
-      conditions,
-      logs: [portions.zeros(40, 10)],
-    },
-    1,
-  )
+  Scenario { mission: mission_of([log_of(4)], passes), conditions, logs: [portions.zeros(40, 10)] }
 }
+
+fn four_portions(passes: [Pass], near_faults: [Fault]) -> Outcome {
+  run(small_scenario(passes, near_faults), 1)
+}
+
+fn radio_off(start: Int, end: Int) -> Fault { Fault { trouble: :equipment, start, end } }
 
 fn Outcome.indexes_sent(self) -> List<List<Int>> {
   @contacts().map(contact => portions.expand(contact.sent).map(portion => portion.index))
@@ -46,6 +45,12 @@ test "a report that's held up causes duplicates, and frees nothing" {
   )
   expect outcome.indexes_sent() == [[0, 1], [0, 1]]
   expect outcome.satellite.used == 40
+}
+
+test "a plan uses a report that comes in the same second, but not one that comes in the next" {
+  faults = [radio_off(101, 110)]
+  expect four_portions([uplink(100), uplink(150)], faults).indexes_sent() == [[0, 1], [0, 1]]
+  expect four_portions([uplink(100), uplink(149)], faults).indexes_sent() == [[0, 1], [2, 3]]
 }
 
 test "each recorded portion is always aboard or archived, with its own bytes" {
@@ -107,6 +112,19 @@ test "each plan has all that's known to be unreceived, as far as there's room, a
       expect carriers.count(carrier => carrier == pass) == if is_reachable { 1 } else { 0 }
     }
   }
+}
+
+// Whether a station hears the status in a pass from 200 to 215, whose frames end at 205 and 210.
+fn hears_status(faults: [Fault]) -> Bool {
+  scenario = small_scenario([uplink(100), Pass { ..downlink(200), end: 215 }], faults)
+  audited(scenario, 1).reports[1].status is not none
+}
+
+test "the status is heard in a pass's first second, in its last, or with any frame" {
+  expect hears_status([radio_off(201, 215)])
+  expect hears_status([radio_off(200, 214)])
+  expect hears_status([radio_off(200, 205), radio_off(210, 215)])
+  expect not hears_status([radio_off(200, 206), radio_off(210, 215)])
 }
 
 test "an uplink frees all that was archived when its plan was made" {

@@ -54,3 +54,25 @@ test "a portion is called in time or late by when its report came" {
     expect files(scenario.mission, outcome).map(tally => tally.fates) == expected
   }
 }
+
+test "each sending is a first try, a retry or a duplicate, by what the earlier passes did" {
+  for seed in 0..1000 {
+    outcome = simulation.run(random_scenario(seed), seed)
+    var expected = Traffic {}, tried = List<Portion>(), caught = List<Portion>()
+    for entry in outcome.journal {
+      :contact(contact) = entry.event else continue
+      sent = portions.expand(contact.sent)
+      expected.sent += sent.size
+      expected.retries += sent.count(portion => tried.has(portion) and not caught.has(portion))
+      runs = portions.runs_of(sent.filter(portion => caught.has(portion)))
+      if not runs.is_empty() {
+        expected.duplicates.push(Duplicates { pass: contact.pass, runs })
+      }
+
+      tried.extend(sent)
+      caught.extend(portions.expand(contact.caught))
+    }
+
+    expect traffic(outcome) == expected
+  }
+}

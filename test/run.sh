@@ -10,3 +10,11 @@ grep -qF 'flare.log missed its deadline of 3000s' report
 grep -qF 'counts pass 3 (troll) as lost' report
 grep -qF 'archived: 37 portions' report
 cmp "$examples/logs/plasma.csv" got/complete/plasma.csv
+
+# A report that can't be written isn't passed off as a finished run.
+if [ -w /dev/full ]; then
+  code=0
+  "$PROGRAM" "$examples/storm.json" --logs "$examples/logs" > /dev/full 2> errors || code=$?
+  test "$code" = 3
+  grep -qF 'the output is incomplete' errors
+fi

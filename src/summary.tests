@@ -1,0 +1,48 @@
+import ./mission { LogFile }
+import ./network { Conditions, Fault }
+import ./samples { downlink, log_of, mission_of, uplink }
+import ./scenario { Scenario }
+
+test "every file, every fate and every duplicate is in the summary" {
+  logs = [
+    LogFile { ..log_of(1), name: "prompt", priority: 2, deadline: 115 },
+    LogFile { ..log_of(8), name: "mixed", priority: 1, deadline: 115 },
+    LogFile { ..log_of(2), name: "lost", recorded_at: 50 },
+  ]
+  passes = [uplink(100), downlink(200), uplink(600, station: 1), downlink(700)]
+  mission = Mission { ..mission_of(logs, passes), recorder_bytes: 75 }
+
+  // Pass 2's report is held up, so pass 3 repeats it.
+  near = Conditions { faults: [Fault { trouble: :link, start: 200, end: 500 }] }
+  scenario = Scenario {
+    mission,
+    conditions: [near, Conditions {}],
+    logs: logs.map(log => portions.zeros(log.bytes, 10)),
+  }
+
+  outcome = simulation.run(scenario, 1)
+  expect sections(mission, outcome, tally.files(mission, outcome)).join("\n") == """
+    Files
+      name    priority  bytes  archived  state
+      prompt         2     10       1/1  complete at 115s
+      mixed          1     80       5/8  incomplete
+      lost           0     20       0/2  incomplete
+
+    Duplicate transmissions
+      pass 3 (far): mixed[2-3]
+
+    Late or missing data
+      mixed missed its deadline of 115s
+        late: mixed[2-5]
+        still aboard: mixed[6]
+        lost to a full recorder: mixed[7-8]
+      lost is incomplete, and has no deadline
+        lost to a full recorder: lost[1-2]
+
+    Totals
+      sent: 8 portions, including 0 retries and 2 duplicates
+      archived: 6 portions
+      recorder: 70 of 75 bytes at its fullest, and 50 at the end
+
+    """
+}
