@@ -36,6 +36,15 @@ test "sending a lost portion again is a retry, and a caught one a duplicate" {
     == Traffic { sent: 4, retries: 1, duplicates: [Duplicates { pass: 1, runs: [run(0, 0, 1)] }] }
 }
 
+test "a portion that was once caught is a duplicate, even after a try that was lost" {
+  mission = mission_of([log_of(2)], [uplink(100), uplink(600, station: 1), uplink(1000)])
+  near = Conditions { faults: [Fault { trouble: :link, start: 101, end: 975 }] }
+  far = Conditions { faults: [Fault { trouble: :equipment, start: 601, end: 610 }] }
+  scenario = Scenario { mission, conditions: [near, far], logs: [portions.zeros(20, 10)] }
+  duplicates = [1, 2].map(pass => Duplicates { pass, runs: [run(0, 0, 2)] })
+  expect traffic(simulation.run(scenario, 1)) == Traffic { sent: 6, retries: 0, duplicates }
+}
+
 test "a portion is called in time or late by when its report came" {
   for seed in 0..500 {
     scenario = random_scenario(seed)
