@@ -94,6 +94,8 @@ fn garble(edit rng: random.Rng, frame: Frame) -> Frame {
 
   var bytes = copy frame.payload.value
   at = rng.below(bytes.size)
+
+  // A CRC-32 always shows a change to one byte, though it may miss a change to many.
   proof crc.crc32_shows_change(0, bytes, at, ~bytes[at])
   bytes[at] = ~bytes[at]
   Frame { ..frame, payload: Frozen.of(bytes) }

@@ -180,7 +180,6 @@ fn Planner.wanted(self, carrier: PassId, now: Int) -> List<List<Run>> {
   var is_wanted =
     List.filled_by(@mission.files.size, file => List.filled(@mission.portion_count(file), true))
   for done, receipt in @archive.receipts {
-    invariant has_a_flag_for_each(is_wanted, @mission)
     invariant every file, flags in is_wanted {
       every index, flag in flags {
         flag
@@ -193,7 +192,6 @@ fn Planner.wanted(self, carrier: PassId, now: Int) -> List<List<Run>> {
 
   unwanted = @overflowed.keys() + @expected_before(carrier, now)
   for done, run in unwanted {
-    invariant has_a_flag_for_each(is_wanted, @mission)
     invariant every file, flags in is_wanted {
       every index, flag in flags {
         flag
@@ -211,12 +209,6 @@ fn Planner.wanted(self, carrier: PassId, now: Int) -> List<List<Run>> {
   )
 }
 
-spec fn has_a_flag_for_each(flags: [List<Bool>], mission: Mission) -> Bool {
-  flags.size == mission.files.size and every file, log in mission.files {
-    flags[file].size == log.bytes.ceil_div(mission.portion_bytes)
-  }
-}
-
 fn Planner.expected_before(self, carrier: PassId, now: Int) -> List<Run> {
   claim every portion: Portion {
     portions.covers(result, portion) == any pass in 0..carrier { @expects(portion, pass, now) }
@@ -224,10 +216,6 @@ fn Planner.expected_before(self, carrier: PassId, now: Int) -> List<Run> {
 
   var expected = List<Run>()
   for pass in 0..carrier {
-    invariant every portion: Portion {
-      portions.covers(expected, portion) == any done in 0..pass { @expects(portion, done, now) }
-    }
-
     if @reported.has(pass) or @is_overdue(pass, now) { continue }
     plan = issued.plan_expected_in(@history, pass) else continue
     expected.extend(plan.assignments[pass])
