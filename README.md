@@ -42,14 +42,18 @@ A run is held in memory. A month with 1,000 passes, 1,000 files and a million po
 
 ## What's proved, and what's tested
 
-Proved, for every call that returns:
-- A command frees just the portions that it has receipts for, and a new log pushes out nothing. The planner's commands have receipts only for what's in its archive, and neither a report nor a new plan removes or replaces anything there.
-- No plan assigns a pass more than its window can carry.
-- Every plan is made in time to reach an uplink at the link's longest delay, and gives no work to a pass before that uplink. The plan that the planner expects in an earlier pass is never one that goes up later, or one that it has marked as missed. Marking them, and working out what is still wanted, are only tested.
-- The recorder never holds more than its capacity, and refuses the rest of a log only at a portion that doesn't fit.
+The proofs cover every run and call that finishes. That none panics or goes on forever is only tested. The numbers are those of the rules in NOTES.md.
 
-Only tested, on examples and on generated runs with lost, late and repeated messages:
-- That the nodes are wired together so that no portion is freed before it's archived. The end of each run also checks that none has vanished.
-- That missed portions are planned again, and that no sharing of the slots would serve the priorities better.
-- That assembled files match the originals. Damage is caught by CRC-32.
-- The network, reading scenarios, the counts of late data and duplicates, the printed output, and the absence of panics.
+| Rule | Proved | Only tested |
+|-|-|-|
+| 1. Freeing | In any run, whatever the network does, a portion leaves the recorder only when it's in the planner's archive, and it stays there. A command frees just the portions that it has receipts for. | That each command has all the receipts that the satellite lacks, so that room is freed. |
+| 2. Windows | No plan assigns a pass more than its window can carry. The satellite follows the newest plan that it has heard, and sends just what that assigns to the pass and is aboard. | That the simulation asks it for the right pass. The radio also checks each frame against the window as it runs. |
+| 3. Instructions | Every plan is made in time to reach an uplink at the link's longest delay, and gives no work to a pass before that uplink. In an earlier pass, the planner counts on the newest plan that goes up by then and that it has had no sign of missing. | That each uplink that can be reached gets a plan, and that it's sent on time. |
+| 4. The recorder | It never holds more than its capacity. A new log pushes out nothing, and is cut short only at a portion that doesn't fit. | |
+| 5. Assembled files | In any run, every archived portion has the bytes that were recorded, so a file that's called complete assembles to the original. This is for the simulated weather, which changes one byte of a frame. A CRC-32 can miss worse damage. | Reading the logs, cutting them into the right number of portions, and saving the files. |
+| 6. No silent loss | After any run, each recorded portion is archived, aboard or noted as lost to a full recorder. The tally gives each one its true fate, and each file the time of its last arrival. | Printing the tally, and the exit code. |
+| 7. Planning again | Each plan has every portion that's needed exactly once, unless all the passes that could carry it are full, and it has no other. A portion is needed unless it's archived, reported lost, or expected from an earlier pass whose report is neither in nor overdue. The planner takes in all of each new report, and forgets no loss. | That whatever a station catches reaches the planner in the end. |
+
+It's also proved that no file is assigned to a pass that opens before it's recorded, and that files are ranked by priority, then by the earliest deadline that can be met, and then as they're listed. That the slots go by that rank, and that no sharing would serve it better, is only tested.
+
+So are the network's delays and losses, reading scenarios, the counts of retries and duplicates, and the timeline. The tests use examples, and generated runs with lost, late and repeated messages, in which a slow model (src/audit.tests) judges every plan.
