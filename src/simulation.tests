@@ -1,6 +1,6 @@
 // Checks the rules in NOTES.md on whole runs.
 import ./audit { Audit }
-import ./mission { Pass }
+import ./mission { LogFile, Pass }
 import ./network { Conditions, Fault }
 import ./samples { downlink, log_of, mission_of, random_scenario, uplink }
 
@@ -51,6 +51,28 @@ test "a plan uses a report that comes in the same second, but not one that comes
   faults = [radio_off(101, 110)]
   expect four_portions([uplink(100), uplink(150)], faults).indexes_sent() == [[0, 1], [0, 1]]
   expect four_portions([uplink(100), uplink(149)], faults).indexes_sent() == [[0, 1], [2, 3]]
+}
+
+test "a log that makes way for others goes in an idle pass, and is freed before the recorder fills" {
+  files = [
+    LogFile { ..log_of(1), priority: 1 },  // This one makes way.
+    LogFile { ..log_of(1), priority: 2, deadline: 315 },
+    LogFile { ..log_of(1), priority: 2, recorded_at: 300 },
+    LogFile { ..log_of(1), deadline: 115 },
+    LogFile { ..log_of(1), recorded_at: 300, deadline: 315 },
+    LogFile { ..log_of(5), recorded_at: 9100 },
+  ]
+  passes = [uplink(100), downlink(200, station: 1), downlink(300), uplink(9000)]
+  scenario = Scenario {
+    mission: Mission { ..mission_of(files, passes), recorder_bytes: 50 },
+    conditions: [Conditions {}, Conditions {}],
+    logs: files.map(file => portions.zeros(file.bytes, 10)),
+  }
+
+  outcome = run(scenario, 1)
+  expect outcome.satellite.overflowed == []
+  expect outcome.contacts().map(contact => contact.sent.map(sent => sent.file))
+    == [[1, 3], [0], [2, 4], []]
 }
 
 test "each recorded portion is always aboard or archived, with its own bytes" {
