@@ -20,6 +20,8 @@ pub fn Audit.check(edit self, plan: Plan) {
       expect left_out.swap_remove(portion)  // It's needed, and this is its only place in the plan.
       expect @can_carry(plan, pass, portion.file)
     }
+
+    expect runs.all(run => not @waits_needlessly(plan, run.file, pass))
   }
 
   for portion in left_out {
@@ -61,6 +63,15 @@ fn Audit.has_missed(self, plan: Plan) -> Bool {
   @reports.any(report => match report.status {
     some(status) => report.pass >= plan.carrier and (status.plan else 0) < plan.number
     none => report.pass == plan.carrier
+  })
+}
+
+// An earlier pass has room for the file, and would do as well by its deadline.
+fn Audit.waits_needlessly(self, plan: Plan, file: FileId, pass: PassId) -> Bool {
+  List.filled_by(pass, earlier => earlier).any(earlier => {
+    @can_carry(plan, earlier, file)
+      and @room(plan, earlier) > 0
+      and @standing(file, earlier) <= @standing(file, pass)
   })
 }
 

@@ -58,7 +58,7 @@ test "no sharing could do better" (asked: List<(Few, [Bool; 5])>, room: [Few; 5]
   }
 }
 
-test "no request is left behind a less important one that it could trade with" {
+test "no request is left behind free room, or a less important one that it could trade with" {
   for seed in 0..2000 {
     var rng = random.new(seed)
     requests = List.filled_by(8, file => Request {
@@ -71,6 +71,7 @@ test "no request is left behind a less important one that it could trade with" {
     for later, load in loads {
       for rank, _ in load.shares {
         for earlier in requests[rank].passes.filter(pass => pass < later) {
+          expect loads[earlier].room == 0
           expect loads[earlier].shares.all(
             (other, _) => other <= rank or not requests[other].passes.has(later)
           )
