@@ -18,7 +18,7 @@
 ## Other rules
 - Frames have one size, so a file's short last portion takes a whole slot of a pass. On the recorder it takes only its own bytes.
 - Within a priority, the earliest deadline that can be met goes first, and then the file that's listed first. A pass counts as meeting a deadline if its report would, at the link's longest delay.
-- A file that makes way for a more important one takes that one's later slot, even if a pass between them has room.
+- No portion is planned beyond a pass that has room for it, unless only the later pass meets its deadline. Passes are filled in the order that they open, however slow their links are.
 - A file can go in a pass only if it's recorded by the time that the pass opens.
 - The satellite starts with no plan, and sends nothing until one arrives. An uplink that opens before a message sent at time 0 is sure to reach its station gets no plan.
 - A command is sent to its station 30, 15 and 0 seconds before the last moment that's sure to be in time. It has one try at going up, in the pass's first second, and governs that pass too.

@@ -86,7 +86,7 @@ type Board { requests: [Request], slots: List<Int>, loads: List<Load> }
 
 // Returns each pass's load, given how many slots each file wants. No request has fewer than it
 // could have had at a less important one's expense. Within that, important ones are moved to the
-// front.
+// front, and none waits beyond a pass that has room for it.
 pub fn share_out(requests: [Request], wanted: [Size], slots: [Int]) -> List<Load> {
   require every count in slots { count >= 0 }
   claim result.size == slots.size and every pass, load in result { load.slots == slots[pass] }
@@ -104,16 +104,28 @@ pub fn share_out(requests: [Request], wanted: [Size], slots: [Int]) -> List<Load
     loads: slots.map(count => Load { slots: count, room: count }),
   }
 
-  board.book_all(wanted)
-  while board.promote() {}
+  is_dead_end = board.book_all(wanted)
+  while board.promote() {
+    invariant board.requests == requests and marks_only_full(is_dead_end, board.loads)
+    invariant every request in requests {
+      granted(board.loads, requests, request.file) == wanted.get(request.file)
+        or marks_all(is_dead_end, request.passes)
+    }
+
+    board.advance(is_dead_end)
+  }
+
   board.loads
 }
 
-fn Board.book_all(edit self, wanted: [Size]) {
+// Returns which passes are dead ends: they're full, and so is every pass that their holders can
+// use.
+fn Board.book_all(edit self, wanted: [Size]) -> List<Bool> {
   proved require every load in @loads { load.shares.is_empty() }
+  claim marks_only_full(result, @loads)
   claim every request in @requests {
     granted(@loads, @requests, request.file) == wanted.get(request.file)
-      or are_full(@loads, request.passes)
+      or marks_all(result, request.passes)
   }
 
   var unmet = copy wanted, is_dead_end = List.filled(@loads.size, false)
@@ -122,17 +134,24 @@ fn Board.book_all(edit self, wanted: [Size]) {
       granted(@loads, @requests, file) + count == wanted[file]
     }
 
+    invariant marks_only_full(is_dead_end, @loads)
     invariant every done in @requests[..rank] {
-      unmet.get(done.file) == 0 or are_full(@loads, done.passes)
+      unmet.get(done.file) == 0 or marks_all(is_dead_end, done.passes)
     }
 
     edit left = unmet[request.file]
     left = @book_earliest(rank, left)
     while left > 0 {
+      invariant every done in @requests[..rank] {
+        unmet.get(done.file) == 0 or marks_all(is_dead_end, done.passes)
+      }
+
       moves = @find_room(rank, edit is_dead_end) else break
       left -= @apply(moves, left)
     }
   }
+
+  is_dead_end
 }
 
 // Takes free slots, and returns how many are still wanted.
@@ -154,7 +173,12 @@ fn Board.book_earliest(edit self, rank: Int, wanted: Size) -> Size {
 // The first move is the one into free room. The passes that a failed search reached can never help
 // a later one, so they're marked as dead ends.
 fn Board.find_room(self, rank: Int, edit is_dead_end: [Bool]) -> List<Move>? {
+  proved require 0 <= rank < @requests.size
   claim if result is some(moves) { is_chain(moves, @requests, rank) }
+  claim if result is none { marks_all(is_dead_end, @requests[rank].passes) }
+  claim every pass, is_marked in is_dead_end {
+    is_marked == (old is_dead_end)[pass] or (is_marked and @loads.get(pass)?.room == 0)
+  }
 
   var way_into = List<Move?>.filled(@loads.size, none)
   var is_queued = List.filled(@requests.size, false)
@@ -164,8 +188,13 @@ fn Board.find_room(self, rank: Int, edit is_dead_end: [Bool]) -> List<Move>? {
   while movers.pop_front() is some((mover, from)) {
     invariant leads_from(way_into, @requests, rank)
     invariant every each in movers { each.1 is not none or each.0 == rank }
+    invariant every pass, way in way_into { way is none or @loads[pass].room == 0 }
+    invariant movers.first()?.0 == rank or has_tried(@requests[rank].passes, is_dead_end, way_into)
 
-    for to in @requests[mover].passes {
+    for done, to in @requests[mover].passes {
+      invariant has_tried(@requests[mover].passes[..done], is_dead_end, way_into)
+      invariant mover == rank or has_tried(@requests[rank].passes, is_dead_end, way_into)
+
       if is_dead_end[to] or way_into[to] is not none { continue }
       way_into[to] = Move { rank: mover, from, to }
       if @loads[to].room > 0 { return chain_to(to, way_into) }
@@ -310,6 +339,25 @@ fn Board.find_trade(self, rank: Int, later: PassId) -> (Int, PassId)? {
   }
 
   none
+}
+
+// A trade can send a request beyond a pass that has room for it. This moves it up to that pass.
+fn Board.advance(edit self, is_dead_end: [Bool]) {
+  proved require marks_only_full(is_dead_end, @loads)
+  claim marks_only_full(is_dead_end, @loads) and grants_the_same(@loads, old @loads, @requests)
+
+  for later in 0..@loads.size {
+    if is_dead_end[later] { continue }
+    for rank in @loads[later].shares.keys().sorted() {
+      for earlier in @requests[rank].passes {
+        if earlier >= later { break }
+        if @loads[earlier].room == 0 { continue }
+        share = @loads[later].shares.get(rank) else break
+        count = min(share, @loads[earlier].room)
+        @shift([Move { rank, from: later, to: earlier }], count)
+      }
+    }
+  }
 }
 
 fn Request.can_use(self, pass: PassId) -> Bool {

@@ -5,11 +5,15 @@ spec fn has_no_more_room(loads: [Load], before: [Load]) -> Bool {
   loads.size == before.size and every pass, load in loads { load.room <= before[pass].room }
 }
 
-// Every file has as many slots as before, and no pass has more room.
-spec fn is_rearranged(loads: [Load], before: [Load], requests: [Request]) -> Bool {
-  has_no_more_room(loads, before) and every file: FileId {
+// Every file has as many slots as before.
+spec fn grants_the_same(loads: [Load], before: [Load], requests: [Request]) -> Bool {
+  every file: FileId {
     granted(loads, requests, file) == granted(before, requests, file)
   }
+}
+
+spec fn is_rearranged(loads: [Load], before: [Load], requests: [Request]) -> Bool {
+  has_no_more_room(loads, before) and grants_the_same(loads, before, requests)
 }
 
 // The same, except that this rank's file has `count` more.
@@ -24,6 +28,14 @@ spec fn is_grant(
     granted(loads, requests, file)
       == granted(before, requests, file) + slots_for(file, requests, rank, count)
   }
+}
+
+spec fn marks_only_full(is_dead_end: [Bool], loads: [Load]) -> Bool {
+  every pass, is_marked in is_dead_end { not is_marked or loads.get(pass)?.room == 0 }
+}
+
+spec fn marks_all(is_dead_end: [Bool], passes: [PassId]) -> Bool {
+  every pass in passes { is_dead_end.get(pass) == true }
 }
 
 // The moves give one more slot to `rank`, take none from anyone, and leave no pass emptier.
@@ -43,6 +55,13 @@ spec fn leads_from(way_into: [Move?], requests: [Request], rank: Int) -> Bool {
         and asks_for(requests, move.rank, pass)
         and (move.from is not none or move.rank == rank)
     }
+  }
+}
+
+// The search has reached each of these passes, or has no need to.
+spec fn has_tried(passes: [PassId], is_dead_end: [Bool], way_into: [Move?]) -> Bool {
+  every pass in passes {
+    is_dead_end.get(pass) == true or (0 <= pass < way_into.size and way_into[pass] is not none)
   }
 }
 
