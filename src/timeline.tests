@@ -58,3 +58,12 @@ test "a run with every kind of trouble" {
     915s  report of pass 6 (near): 1 portion archived
     """
 }
+
+test "a plan that's overtaken on a slow link isn't said to be aboard" {
+  mission = mission_of([log_of(4)], [uplink(500), uplink(600, station: 1)])
+  conditions = List.filled(2, Conditions {})
+  scenario = Scenario { mission, conditions, logs: [portions.zeros(40, 10)] }
+  story = lines(mission, simulation.run(scenario, 1).journal)
+  expect story.filter(line => line.contains("uplink:")).map(line => "{line.trim()}")
+    == ["uplink: plan 2 is aboard", "uplink: plan 1 got through, but a newer one is aboard"]
+}
