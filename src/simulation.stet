@@ -275,6 +275,9 @@ fn World.fly(edit self, pass: PassId) {
 fn World.send_up(edit self, pass: PassId, held: Command?) -> (Uplink, List<Portion>) {
   proved require held is not some(command) or command.is_backed_by(@planner.archive)
 
+  // A plan that's called delivered is the one that the satellite now follows.
+  claim if result.0 is :delivered(number) { @satellite.status().plan == number }
+
   window = @mission.passes[pass]
   if not window.has_uplink { return (:unavailable, []) }
   command = held else return (:no_command, [])
