@@ -22,6 +22,7 @@
 - A file can go in a pass only if it's recorded by the time that the pass opens.
 - The satellite starts with no plan, and sends nothing until one arrives. An uplink that opens before a message sent at time 0 is sure to reach its station gets no plan.
 - A command is sent to its station 30, 15 and 0 seconds before the last moment that's sure to be in time. It has one try at going up, in the pass's first second, and governs that pass too.
+- Plans are numbered as they're made, so one for a station on a slow link may go up after a newer one. The satellite then takes only its receipts.
 - A plan assigns no portion twice, even if there's room. So what's spoiled after the last plan is made stays aboard.
 - A report is overdue once its pass's end plus the link's longest delay has gone by.
 - A station repeats a report after a round trip plus a pause, which doubles from 10 seconds to an hour. The run ends when every report is acknowledged.

@@ -11,7 +11,12 @@ import ./scenario { Scenario }
 import ./station { Station }
 
 // What came of a pass's uplink. The numbers are plans'.
-pub type Uplink = unavailable | no_command | spoiled(Int) | delivered(Int)
+pub type Uplink =
+  | unavailable
+  | no_command
+  | spoiled(Int)
+  | delivered(Int)
+  | overtaken(Int)  // The satellite took the receipts, but already had a newer plan.
 
 pub data Contact {
   pass: PassId,
@@ -277,12 +282,17 @@ fn World.send_up(edit self, pass: PassId, held: Command?) -> (Uplink, List<Porti
 
   // A plan that's called delivered is the one that the satellite now follows.
   claim if result.0 is :delivered(number) { @satellite.status().plan == number }
+  claim if result.0 is :overtaken(number) {
+    @satellite.status().plan is some(followed) and followed > number
+  }
 
   window = @mission.passes[pass]
   if not window.has_uplink { return (:unavailable, []) }
   command = held else return (:no_command, [])
-  if not @network.is_heard(window.station, @now) { return (:spoiled(command.plan.number), []) }
-  (:delivered(command.plan.number), @satellite.obey(command))
+  number = command.plan.number
+  if not @network.is_heard(window.station, @now) { return (:spoiled(number), []) }
+  freed = @satellite.obey(command)
+  (if @satellite.status().plan == number { :delivered(number) } else { :overtaken(number) }, freed)
 }
 
 // Puts a message, going either way, on the link between the planner and the pass's station.

@@ -156,7 +156,7 @@ test "an uplink frees all that was archived when its plan was made" {
       match entry.event {
         :reported(_, stored) => unfreed.extend(portions.expand(stored))
         :planned(plan, _) => owed[plan.carrier] = unfreed
-        :contact(contact) => if contact.uplink is :delivered(_) {
+        :contact(contact) => if contact.uplink is :delivered(_) | :overtaken(_) {
           freed = Set.of(portions.expand(contact.freed))
           expect freed == owed[contact.pass].intersection(unfreed)
           unfreed = unfreed.difference(freed)
@@ -174,7 +174,14 @@ test "with no faults, every plan arrives, and no portion is sent twice" {
     contacts = outcome.contacts()
     for entry in outcome.journal {
       :planned(plan, overdue) = entry.event else continue
-      expect contacts[plan.carrier].uplink == :delivered(plan.number) and overdue.is_empty()
+      is_overtaken = contacts[..plan.carrier].any(contact => (contact.plan else 0) > plan.number)
+      expected: Uplink = if is_overtaken {
+        :overtaken(plan.number)
+      } else {
+        :delivered(plan.number)
+      }
+
+      expect contacts[plan.carrier].uplink == expected and overdue.is_empty()
     }
 
     sent = contacts.flat_map(contact => portions.expand(contact.sent))

@@ -75,6 +75,8 @@ fn contact_lines(mission: Mission, contact: Contact) -> List<Text> {
     :no_command => output.push("uplink: no command reached the station in time")
     :spoiled(number) => output.push("uplink: plan {number} didn't get through")
     :delivered(number) => output.push("uplink: plan {number} is aboard")
+    :overtaken(number) =>
+      output.push("uplink: plan {number} got through, but a newer one is aboard")
   }
 
   caught = Set.of(portions.expand(contact.caught))
