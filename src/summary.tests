@@ -1,4 +1,4 @@
-import ./mission { LogFile }
+import ./mission { LogFile, Pass }
 import ./network { Conditions, Fault }
 import ./samples { downlink, log_of, mission_of, uplink }
 import ./scenario { Scenario }
@@ -45,4 +45,25 @@ test "every file, every fate and every duplicate is in the summary" {
       recorder: 70 of 75 bytes at its fullest, and 50 at the end
 
     """
+}
+
+// Pass 2 misses its new plan, and sends the last portion by the old one, from 1005 to 1010. Pass 3
+// opens meanwhile, and sends that portion from 1001 to 1003.
+fn overlapping_summary(near_faults: [Fault]) -> Text {
+  passes = [uplink(100), uplink(1000, station: 1), Pass { ..uplink(1001), bytes_per_second: 5 }]
+  mission = mission_of([log_of(4)], passes)
+  near = Conditions { faults: near_faults + [Fault { trouble: :equipment, start: 105, end: 110 }] }
+  far = Conditions { faults: [Fault { trouble: :equipment, start: 1000, end: 1001 }] }
+  scenario = Scenario { mission, conditions: [near, far], logs: [portions.zeros(40, 10)] }
+  outcome = simulation.run(scenario, 1)
+  sections(mission, outcome, tally.files(mission, outcome)).join("\n")
+}
+
+test "where passes overlap, the duplicate is the frame that came second" {
+  expect overlapping_summary([]).contains("Duplicate transmissions\n  pass 2 (far): log[4]\n\n")
+}
+
+test "where passes overlap, a frame that follows a lost one is a retry" {
+  text = overlapping_summary([Fault { trouble: :equipment, start: 1002, end: 1003 }])
+  expect text.contains("sent: 5 portions, including 1 retry and 0 duplicates\n")
 }
