@@ -1,3 +1,4 @@
+import ./mission { Pass }
 import ./network { Conditions, Fault }
 import ./samples { downlink, log_of, mission_of, random_scenario, run, uplink }
 import ./scenario { Scenario }
@@ -64,22 +65,60 @@ test "a portion is called in time or late by when its report came" {
   }
 }
 
-test "each sending is a first try, a retry or a duplicate, by what the earlier passes did" {
+// Makes a scenario's passes open in a few groups, so that most of them overlap.
+fn crowded(scenario: Scenario) -> Scenario {
+  passes = scenario.mission.passes.map(pass => {
+    early = pass.start % 200
+    Pass { ..pass, start: pass.start - early, end: pass.end - early }
+  })
+
+  Scenario { ..scenario, mission: Mission { ..scenario.mission, passes } }
+}
+
+data Try { portion: Portion, pass: PassId, over_at: Int, was_caught: Bool }
+
+fn all_tries(mission: Mission, outcome: Outcome) -> List<Try> {
+  var tries = List<Try>()
+  for entry in outcome.journal {
+    :contact(contact) = entry.event else continue
+    rate = mission.passes[contact.pass].bytes_per_second
+    var bytes = 0
+    for portion in portions.expand(contact.sent) {
+      bytes += mission.portion_bytes
+      over_at = entry.at + bytes.ceil_div(rate)
+      was_caught = portions.expand(contact.caught).has(portion)
+      tries.push(Try { portion, pass: contact.pass, over_at, was_caught })
+    }
+  }
+
+  tries
+}
+
+test "each sending is a first try, a retry or a duplicate, by what the earlier frames did" {
+  is_crowded = each(false, true)
   for seed in 0..1000 {
-    outcome = simulation.run(random_scenario(seed), seed)
-    var expected = Traffic {}, tried = List<Portion>(), caught = List<Portion>()
-    for entry in outcome.journal {
-      :contact(contact) = entry.event else continue
-      sent = portions.expand(contact.sent)
-      expected.sent += sent.size
-      expected.retries += sent.count(portion => tried.has(portion) and not caught.has(portion))
-      runs = portions.runs_of(sent.filter(portion => caught.has(portion)))
-      if not runs.is_empty() {
-        expected.duplicates.push(Duplicates { pass: contact.pass, runs })
+    scenario = if is_crowded { crowded(random_scenario(seed)) } else { random_scenario(seed) }
+    outcome = simulation.run(scenario, seed)
+    tries = all_tries(scenario.mission, outcome)
+    var expected = Traffic { sent: tries.size }
+    for of_one_pass in tries.chunks_by(sent => sent.pass) {
+      var needless = List<Portion>()
+      for sent in of_one_pass {
+        earlier = tries.filter(other => {
+          other.portion == sent.portion and (other.over_at, other.pass) < (sent.over_at, sent.pass)
+        })
+
+        if earlier.any(other => other.was_caught) {
+          needless.push(sent.portion)
+        } else if not earlier.is_empty() {
+          expected.retries += 1
+        }
       }
 
-      tried.extend(sent)
-      caught.extend(portions.expand(contact.caught))
+      runs = portions.runs_of(needless)
+      if not runs.is_empty() {
+        expected.duplicates.push(Duplicates { pass: of_one_pass[0].pass, runs })
+      }
     }
 
     expect traffic(outcome) == expected
