@@ -27,4 +27,5 @@
 - A report is overdue once its pass's end plus the link's longest delay has gone by.
 - A station repeats a report after a round trip plus a pause, which doubles from 10 seconds to an hour. The run ends when every report is acknowledged.
 - Passes are numbered from 1 in the order that they open, with uplinks first among those that open together.
+- Of two tries at a portion, the earlier is the one whose frame ends first. Within a second, it's the one in the pass with the lower number.
 - A file of which nothing arrived isn't written to `--out`. If saving fails partway, the files that were already saved stay.

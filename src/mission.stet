@@ -59,6 +59,12 @@ pub fn Mission.slots(self, pass: PassId) -> Int {
   (window.end - window.start) * window.bytes_per_second / @portion_bytes
 }
 
+// The time by which the frame in one of a pass's slots has been sent. Frames go back to back.
+pub fn Mission.slot_end(self, pass: PassId, slot: Int) -> Int {
+  window = @passes[pass]
+  window.start + ((slot + 1) * @portion_bytes).ceil_div(window.bytes_per_second)
+}
+
 // The last time at which a message can leave the planner and be sure not to be late for the pass.
 pub fn Mission.cutoff(self, pass: PassId) -> Int {
   @passes[pass].start - @site_of(pass).longest_delay()

@@ -63,7 +63,7 @@ pub fn Network.downlink(edit self, mission: Mission, pass: PassId, frames: [Fram
   var received = List<Frame>()
   for slot, frame in frames {
     from = start + slot * mission.portion_bytes / bytes_per_second
-    until = start + ((slot + 1) * mission.portion_bytes).ceil_div(bytes_per_second)
+    until = mission.slot_end(pass, slot)
     if until > end { panic("no pass is assigned more than its window can carry") }
     match signal(edit @rng, faults, from, until) {
       :clear => received.push(frame)

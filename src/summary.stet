@@ -7,7 +7,7 @@ import ./tally { Fate, FileTally, Traffic }
 import ./wording { pass_name, portion_count, portion_list }
 
 pub fn sections(mission: Mission, outcome: Outcome, files: [FileTally]) -> List<Text> {
-  traffic = tally.traffic(outcome)
+  traffic = tally.traffic(mission, outcome)
   short = files.filter(file => not file.is_in_time())
   [
     section("Files", file_table(mission, files)),

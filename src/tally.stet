@@ -104,7 +104,7 @@ fn tally_file(mission: Mission, outcome: Outcome, file: FileId) -> FileTally {
   tally
 }
 
-// Portions that a pass sent although an earlier pass had caught them.
+// Portions that a pass sent although a station had already caught them.
 pub data Duplicates { pass: PassId, runs: List<Run> }
 
 pub data Traffic {
@@ -113,25 +113,46 @@ pub data Traffic {
   duplicates: List<Duplicates> = [],
 }
 
-pub fn traffic(outcome: Outcome) -> Traffic {
+pub fn traffic(mission: Mission, outcome: Outcome) -> Traffic {
   var totals = Traffic {}, was_caught = Map<Portion, Bool>()
-  for entry in outcome.journal {
-    :contact(contact) = entry.event else continue
-    var needless = List<Portion>()
-    for portion in portions.expand(contact.sent) {
-      totals.sent += 1
-      match was_caught.get(portion) {
-        some(true) => needless.push(portion)
-        some(false) => totals.retries += 1
-        none => was_caught[portion] = false
-      }
-    }
-
-    for portion in portions.expand(contact.caught) { was_caught[portion] = true }
-    if not needless.is_empty() {
-      totals.duplicates.push(Duplicates { pass: contact.pass, runs: portions.runs_of(needless) })
+  var needless = List.filled(mission.passes.size, List<Portion>())
+  for sent in transmissions(mission, outcome) {
+    totals.sent += 1
+    if was_caught.get(sent.portion) == true {
+      needless[sent.pass].push(sent.portion)
+    } else {
+      if was_caught.has(sent.portion) { totals.retries += 1 }
+      was_caught[sent.portion] = sent.is_caught
     }
   }
 
+  for pass, repeated in needless {
+    if repeated.is_empty() { continue }
+    totals.duplicates.push(Duplicates { pass, runs: portions.runs_of(repeated) })
+  }
+
   totals
+}
+
+data Transmission { portion: Portion, pass: PassId, ends_at: Int, is_caught: Bool }
+
+// Every frame that was sent, in order of time. Passes may overlap, so that isn't pass by pass.
+fn transmissions(mission: Mission, outcome: Outcome) -> List<Transmission> {
+  var all = List<Transmission>()
+  for entry in outcome.journal {
+    :contact(contact) = entry.event else continue
+    caught = Set.of(portions.expand(contact.caught))
+    for slot, portion in portions.expand(contact.sent) {
+      ends_at = mission.slot_end(contact.pass, slot)
+      all.push(Transmission {
+        portion,
+        pass: contact.pass,
+        ends_at,
+        is_caught: caught.has(portion),
+      })
+    }
+  }
+
+  all.sort_by(sent => sent.ends_at)
+  all
 }

@@ -33,7 +33,7 @@ test "sending a lost portion again is a retry, and a caught one a duplicate" {
     Fault { trouble: :equipment, start: 105, end: 110 },
     Fault { trouble: :link, start: 101, end: 900 },
   ]
-  expect traffic(outcome_of(mission, faults))
+  expect traffic(mission, outcome_of(mission, faults))
     == Traffic { sent: 4, retries: 1, duplicates: [Duplicates { pass: 1, runs: [run(0, 0, 1)] }] }
 }
 
@@ -43,7 +43,8 @@ test "a portion that was once caught is a duplicate, even after a try that was l
   far = Conditions { faults: [Fault { trouble: :equipment, start: 601, end: 610 }] }
   scenario = Scenario { mission, conditions: [near, far], logs: [portions.zeros(20, 10)] }
   duplicates = [1, 2].map(pass => Duplicates { pass, runs: [run(0, 0, 2)] })
-  expect traffic(simulation.run(scenario, 1)) == Traffic { sent: 6, retries: 0, duplicates }
+  expect traffic(mission, simulation.run(scenario, 1))
+    == Traffic { sent: 6, retries: 0, duplicates }
 }
 
 test "a portion is called in time or late by when its report came" {
@@ -121,6 +122,6 @@ test "each sending is a first try, a retry or a duplicate, by what the earlier f
       }
     }
 
-    expect traffic(outcome) == expected
+    expect traffic(scenario.mission, outcome) == expected
   }
 }
