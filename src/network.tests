@@ -28,6 +28,22 @@ test "a link loses and repeats messages" {
   expect Set.of(counts) == Set.of([0, 1, 2])
 }
 
+test "losses and repeats come about as often as their percentages say" {
+  percent = each(10, 50, 90)
+  var lossy = under(Conditions { loss: percent })
+  var repeating = under(Conditions { duplication: percent })
+  var stormy = during(:weather(percent), 0, 1)
+  var lost = 0, repeated = 0, garbled = 0
+  for _ in 0..10_000 {
+    if lossy.arrivals(sample(), 0, 0).is_empty() { lost += 1 }
+    if repeating.arrivals(sample(), 0, 0).size == 2 { repeated += 1 }
+    if not stormy.is_heard(0, 0) { garbled += 1 }
+  }
+
+  // 200 is at least four standard deviations.
+  for count in [lost, repeated, garbled] { expect (count - 100 * percent).abs() <= 200 }
+}
+
 test "a cut link loses what leaves or arrives meanwhile" {
   var network = during(:link, 100, 200)
   expect [94, 95, 199, 200].map(now => network.arrivals(sample(), 0, now)) == [[99], [], [], [205]]

@@ -53,6 +53,12 @@ test "weather with no loss_percent garbles everything" {
   expect scenario.conditions[1].faults.map(fault => fault.trouble) == [:weather(100)]
 }
 
+test "each kind of fault is read as itself" {
+  (kind, trouble) = each(("equipment", Trouble.equipment), ("link", Trouble.link))
+  scenario = parsed(valid.replace(`, "loss_percent": 40`, "").replace("weather", kind))
+  expect scenario.conditions[1].faults.map(fault => fault.trouble) == [trouble]
+}
+
 test "a log has as many portions as the mission says" (contents: List<u8>, bytes: u8) {
   scenario = parse(valid.replace(`"bytes": 5`, "\"bytes\": {bytes}"), _ => contents)
   expect scenario.mission.files.map(file => Int(file.bytes)) == [Int(bytes), contents.size]
