@@ -87,6 +87,8 @@ type World {
   claim every next in @agenda.items() { is_true_to(next.action, @logs) }
   claim @planner.archive.is_true_to(@logs)
 
+  claim @satellite.capacity == @mission.recorder_bytes
+
   // A portion leaves the recorder only if it's in the archive, and then it stays there.
   claim every method except [station_of] {
     every portion, _ in old @satellite.recorder {
@@ -144,6 +146,9 @@ spec fn is_true_to(action: Action, logs: [List<Payload>]) -> Bool {
 pub fn run(scenario: Scenario, seed: Int) -> Outcome {
   claim result.archive.is_true_to(scenario.logs)
 
+  // The recorder has just the room that the scenario gives it.
+  claim result.satellite.capacity == scenario.mission.recorder_bytes
+
   // No data vanishes.
   claim every file in 0..scenario.mission.files.size {
     scenario.logs.get(file) is some(log)
@@ -170,7 +175,7 @@ pub fn run(scenario: Scenario, seed: Int) -> Outcome {
 }
 
 fn World.new(scenario: Scenario, seed: Int) -> World {
-  claim result.logs == scenario.logs
+  claim result.logs == scenario.logs and result.mission == scenario.mission
   claim every file in 0..scenario.mission.files.size { result.will_record(file) }
 
   mission = scenario.mission
@@ -279,6 +284,10 @@ fn World.fly(edit self, pass: PassId) {
 // Also returns the portions that the command freed.
 fn World.send_up(edit self, pass: PassId, held: Command?) -> (Uplink, List<Portion>) {
   proved require held is not some(command) or command.is_backed_by(@planner.archive)
+
+  // The satellite is told nothing, unless the pass has an uplink and the command gets through.
+  claim identical(@satellite, old @satellite)
+    or (@mission.passes[pass].has_uplink and result.0 is :delivered(_) | :overtaken(_))
 
   // A plan that's called delivered is the one that the satellite now follows.
   claim if result.0 is :delivered(number) { @satellite.status().plan == number }
