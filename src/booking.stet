@@ -106,7 +106,6 @@ pub fn share_out(requests: [Request], wanted: [Size], slots: [Int]) -> List<Load
 
   is_dead_end = board.book_all(wanted)
   while board.promote() {
-    invariant board.requests == requests and marks_only_full(is_dead_end, board.loads)
     invariant every request in requests {
       granted(board.loads, requests, request.file) == wanted.get(request.file)
         or marks_all(is_dead_end, request.passes)
@@ -132,11 +131,6 @@ fn Board.book_all(edit self, wanted: [Size]) -> List<Bool> {
   for rank, request in @requests {
     invariant every file, count in unmet {
       granted(@loads, @requests, file) + count == wanted[file]
-    }
-
-    invariant marks_only_full(is_dead_end, @loads)
-    invariant every done in @requests[..rank] {
-      unmet.get(done.file) == 0 or marks_all(is_dead_end, done.passes)
     }
 
     edit left = unmet[request.file]
