@@ -15,7 +15,7 @@ Here a storm has spoiled pass 2, and the station of pass 3 is cut off. `10/10` i
 
 `--out` names a new or empty folder. It gets the files in `complete/`, and in `partial/` with zeros in the gaps. `--seed N` picks other random losses and delays, and `--summary` leaves out the timeline.
 
-The exit code is 0 if all data arrived in time, 1 if some is late or missing, 2 for bad input, and 3 if the output couldn't be written.
+The exit code is 0 if all data arrived in time, 1 if some is late or missing, 2 for bad input, and 3 if the output couldn't be written. Running out of memory gives 102, and a closed pipe 141.
 
 ## The nodes
 
@@ -38,7 +38,7 @@ It's a JSON object like examples/storm.json. Times are whole seconds from the st
 | `passes` | `station`, `start`, `end`, `bytes_per_second`, [`uplink`, true if it can carry instructions]. |
 | [`faults`] | `station`, `start`, `end` and `kind`: `weather` garbles [`loss_percent`] of the radio traffic, or all of it; `equipment` silences the radio; `link` cuts the station off from the planner. |
 
-A run is held in memory. A month with 1,000 passes, 1,000 files and a million portions took 18 seconds and 150 MB, plus the size of any real logs.
+A run is held in memory. A month with 1,000 passes, 500 files and a million portions (test/large.py) took 5 seconds and 200 MB, plus the size of any real logs. Memory grows with passes times uplinks: 12,000 passes, half of them uplinks, took 3 GB. Time grows with the square of the number of files that compete for room: 4,000 files in 200 passes took half a minute.
 
 ## What's proved, and what's tested
 
@@ -49,11 +49,11 @@ The proofs cover every run and call that finishes. That none panics or goes on f
 | 1. Freeing | In any run, whatever the network does, a portion leaves the recorder only when it's in the planner's archive, and it stays there. A command frees just the portions that it has receipts for. | That each command has all the receipts that the satellite lacks, so that room is freed. |
 | 2. Windows | No plan assigns a pass more than its window can carry. The satellite follows the newest plan that it has heard, and sends just what that assigns to the pass and is aboard. | That the simulation asks it for the right pass. The radio also checks each frame against the window as it runs. |
 | 3. Instructions | Every plan is made in time to reach an uplink at the link's longest delay, and gives no work to a pass before that uplink. In an earlier pass, the planner counts on the newest plan that goes up by then and that it has had no sign of missing. | That each uplink that can be reached gets a plan, and that it's sent on time. |
-| 4. The recorder | It never holds more than its capacity. A new log pushes out nothing, and is cut short only at a portion that doesn't fit. | |
+| 4. The recorder | It never holds more than the scenario's `recorder_bytes`. A new log pushes out nothing, and is cut short only at a portion that doesn't fit. | |
 | 5. Assembled files | In any run, every archived portion has the bytes that were recorded, so a file that's called complete assembles to the original. This is for the simulated weather, which changes one byte of a frame. A CRC-32 can miss worse damage. | Reading the logs, cutting them into the right number of portions, and saving the files. |
 | 6. No silent loss | After any run, each recorded portion is archived, aboard or noted as lost to a full recorder. The tally gives each one its true fate, and each file the time of its last arrival. | Printing the tally, and the exit code. |
 | 7. Planning again | Each plan has every portion that's needed exactly once, unless all the passes that could carry it are full, and it has no other. A portion is needed unless it's archived, reported lost, or expected from an earlier pass whose report is neither in nor overdue. The planner takes in all of each new report, and forgets no loss. | That whatever a station catches reaches the planner in the end. |
 
-It's also proved that no file is assigned to a pass that opens before it's recorded, and that files are ranked by priority, then by the earliest deadline that can be met, and then as they're listed. That the slots go by that rank, and that no sharing would serve it better, is only tested.
+It's also proved that no file is assigned to a pass that opens before it's recorded, and that files are ranked by priority, then by the earliest deadline that can be met, and then as they're listed. That the slots go by that rank, that no sharing would serve it better, and that no file waits needlessly beyond a pass with room, is only tested.
 
-So are the network's delays and losses, reading scenarios, the counts of retries and duplicates, and the timeline. The tests use examples, and generated runs with lost, late and repeated messages, in which a slow model (src/audit.tests) judges every plan.
+So are the network's delays and losses, reading scenarios, the counts of retries and duplicates, and the timeline, though it's proved that an uplink counts as delivered only if the satellite then follows its plan. The tests use examples, and generated runs with lost, late and repeated messages, in which a slow model (src/audit.tests) judges every plan.
