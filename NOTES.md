@@ -1,14 +1,7 @@
 # Notes
 
 ## Open questions
-- **When is a portion "safely stored on the ground"?** Taken as: when it's in the planner's archive. A station's own copy doesn't count, so a station never tells the satellite to free what it has just caught. Deadlines are measured at the archive too.
-- **What happens when the recorder is full?** Taken as: a new log keeps as many of its first portions as fit, and the rest is lost, whatever its priority. Making room would break rule 1.
-- **Should the planner foresee a full recorder?** Taken as: no, it plans every log until a report says that it was lost. So a pass can be given to lost data and send nothing, while other data stays aboard. The planner could instead work out which logs can't fit.
-- **Should a plan use spare passes for second copies?** Taken as: no, it assigns no portion twice. So what's spoiled after the last plan is made stays aboard, even if idle passes follow. Second copies would save it, at the cost of many duplicates.
-- **How long may a command take to go up?** Taken as: it has one try, in the pass's first second. So a one-second fault costs the whole uplink. A station could instead keep trying until the pass closes.
-- **How long a mission has to be simulated?** Taken as: about a month. README.md says how the cost grows. A year would need plans that look only so far ahead.
-- **May contact windows overlap?** Taken as: yes, and each runs at its own rate, as if the satellite had a channel for each. What a pass sends, and the status in it, is settled as it opens, so a plan or a receipt that arrives meanwhile doesn't change it.
-- **Does priority or a deadline come first?** Taken as: priority decides who gets room when there's too little, but a file waits for a less important one if both can still be in time. Data that has missed its deadline is still wanted, and keeps its priority.
+- **When does a station hear the status that a late plan settles?** Taken as: with any frame of the remaining slots, or in the pass's last second. It isn't sent by itself in the second that the command gets through, and a frame that's under way then has the old status. So a report may name the old plan although the new one is aboard, and the planner then takes the new one as missed until another report names it.
 
 ## Rules that must always hold
 1. The satellite frees a portion only after learning that it's safely stored on the ground.
@@ -18,8 +11,17 @@
 5. A file that's called complete is, byte for byte, the one that was recorded.
 6. No data goes missing silently: each portion is reported as in time, late, still aboard or lost to a full recorder.
 7. A portion that's known to be unreceived is planned again, in the next plan that has room for it.
+8. A command has no effect on the satellite before the second that it gets through, and none if it never does.
+9. No pass sends more than its window can carry, or the same portion twice, even when its plan changes partway.
 
 ## Other rules
+- A portion is safely stored once it's in the planner's archive. A station's own copy doesn't count. Deadlines are measured at the archive too.
+- A full recorder pushes nothing out. A new log keeps as many of its first portions as fit, and the rest is lost, whatever its priority.
+- The planner doesn't foresee a full recorder. It plans every log until a report says that it was lost.
+- A plan assigns no portion twice, so what's spoiled after the last plan is made stays aboard.
+- About a month is long enough for a mission.
+- Windows may overlap, each at its own rate. What a pass sends, and the status in it, is settled as it opens, and another pass's command doesn't change it.
+- Priority decides who gets room in a pass, but a file waits for a less important one if both can still be in time. Data that has missed its deadline is still wanted, and keeps its priority.
 - Frames have one size, so a file's short last portion takes a whole slot of a pass. On the recorder it takes only its own bytes.
 - Within a priority, the earliest deadline that can be met goes first, and then the file that's listed first. A pass counts as meeting a deadline if its report would, at the link's longest delay.
 - No portion is planned beyond a pass that has room for it, unless only the later pass meets its deadline. Passes are filled in the order that they open, however slow their links are.
@@ -27,7 +29,12 @@
 - A file can go in a pass only if it's recorded by the time that the pass opens.
 - The satellite starts with no plan, and sends nothing until one arrives. An uplink that opens before a message sent at time 0 is sure to reach its station gets no plan.
 - A command is sent to its station 30, 15 and 0 seconds before the last moment that's sure to be in time. It governs the pass that takes it up, too.
-- Plans are numbered as they're made, so one for a station on a slow link may go up after a newer one. The satellite then takes only its receipts.
+- Plans are numbered as they're made, so one for a station on a slow link may go up after a newer one. The satellite then takes only its receipts, and a pass that's already open goes on as it opened.
+- A station that holds a command as its pass opens tries it once in each second of the pass, until it gets through, for 900 tries at most. Each try meets the faults of its own second, with its own luck in partial weather. A command that reaches the station after the pass opens isn't used.
+- A command acts in the second that it gets through. One that's late acts before any pass opens in that second, and several act in the order of their passes.
+- If a late plan is the newest that the satellite has heard, the slots of its pass that begin before that second carry what they would have without it. The rest carry the new plan's list for the pass, from its top, leaving out what isn't aboard and what the pass has already sent. What doesn't fit isn't sent or listed as missed, and is planned again.
+- Such a plan settles the status afresh. A report carries the last status that its station heard.
+- A pass has one entry in the timeline, at the time that it opens. It names the plan that the pass ended on, covers all that the pass freed, sent, caught and missed, and gives the time of a command that got through after the first second.
 - A report is overdue once its pass's end plus the link's longest delay has gone by.
 - A station repeats a report after a round trip plus a pause, which doubles from 10 seconds to an hour. The run ends when every report is acknowledged.
 - Passes are numbered from 1 in the order that they open, with uplinks first among those that open together.
