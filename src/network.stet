@@ -51,8 +51,14 @@ pub fn Network.is_heard(edit self, station: StationId, now: Int) -> Bool {
   signal(edit @rng, @conditions[station].faults, now, now + 1) is :clear
 }
 
-// What reaches the station of frames that are sent back to back from the start of a pass.
-pub fn Network.downlink(edit self, mission: Mission, pass: PassId, frames: [Frame]) -> List<Frame> {
+// What reaches the station of frames that are sent back to back from one of a pass's slots on.
+pub fn Network.downlink(
+  edit self,
+  mission: Mission,
+  pass: PassId,
+  first_slot: Int,
+  frames: [Frame],
+) -> List<Frame> {
   // A frame either arrives as it was sent, or fails its checksum.
   claim if frames.all(frame => frame.is_intact()) {
     every frame in result { frames.has(frame) or not frame.is_intact() }
@@ -61,7 +67,8 @@ pub fn Network.downlink(edit self, mission: Mission, pass: PassId, frames: [Fram
   Pass { station, start, end, bytes_per_second, .. } = mission.passes[pass]
   faults = @conditions[station].faults.filter(fault => fault.overlaps(start, end))
   var received = List<Frame>()
-  for slot, frame in frames {
+  for position, frame in frames {
+    slot = first_slot + position
     from = start + slot * mission.portion_bytes / bytes_per_second
     until = mission.slot_end(pass, slot)
     if until > end { panic("no pass is assigned more than its window can carry") }

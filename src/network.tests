@@ -13,7 +13,7 @@ fn during(trouble: Trouble, start: Int, end: Int) -> Network {
 // Each frame that arrives, and whether it's intact.
 fn received(take network: Network) -> List<(Int, Bool)> {
   frames = [0, 1].map(index => Frame(Portion { file: 0, index }, Frozen.of([1, 2, 3])))
-  network.downlink(sample(), 0, frames).map(frame => (frame.portion.index, frame.is_intact()))
+  network.downlink(sample(), 0, 0, frames).map(frame => (frame.portion.index, frame.is_intact()))
 }
 
 test "a message takes the delay, and up to the jitter more" {
@@ -54,6 +54,13 @@ test "a fault spoils just the frames that it touches" {
   expect received(during(:equipment, 104, 106)) == []
   expect received(during(:weather(100), 105, 200)) == [(0, true), (1, false)]
   expect received(during(each(:weather(0), :link), 0, 200)) == [(0, true), (1, true)]
+}
+
+test "a frame meets the faults of its own slot, even if the slots before it are empty" {
+  frames: List<Frame> = [Frame(Portion { file: 0, index: 0 }, Frozen.of([1]))]
+  var network = during(:equipment, 100, 105)
+  expect network.downlink(sample(), 0, 0, frames) == []
+  expect network.downlink(sample(), 0, 1, frames) == frames
 }
 
 test "weather and equipment stop commands too" {

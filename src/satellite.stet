@@ -14,6 +14,15 @@ pub type Satellite {
   // The recorder never holds more than it has room for.
   claim @used == @recorder.values().sum(payload => payload.size) and @used <= @capacity
 
+// Frames that go back to back from one of a pass's slots on, and the status that goes with them.
+pub data Burst { first_slot: Int, frames: List<Frame>, status: Status }
+
+pub spec fn Burst.is_true_to(self, logs: [List<Payload>]) -> Bool {
+  every frame in @frames {
+    frame.is_intact() and portions.is_original(logs, frame.portion, frame.payload)
+  }
+}
+
 pub fn Satellite.new(capacity: ByteCount) -> Satellite { Satellite { capacity } }
 
 // Stores a new log until a portion doesn't fit, and returns how many portions it kept.
@@ -92,8 +101,13 @@ pub fn Satellite.obey(edit self, command: Command) -> List<Portion> {
 
 pub fn Satellite.status(self) -> Status { Status { plan: @plan?.number, overflowed: @overflowed } }
 
+// What it settles on as a pass opens.
+pub fn Satellite.open(self, pass: PassId) -> Burst {
+  Burst { first_slot: 0, frames: @transmit(pass), status: @status() }
+}
+
 // The frames to send in a pass. Portions that aren't aboard are skipped.
-pub fn Satellite.transmit(self, pass: PassId) -> List<Frame> {
+fn Satellite.transmit(self, pass: PassId) -> List<Frame> {
   // What's sent is what was recorded.
   claim every frame in result {
     @recorder.get(frame.portion) == frame.payload and frame.is_intact()

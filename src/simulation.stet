@@ -6,7 +6,7 @@ import ./mission { FileId, Mission, PassId }
 import ./network { Network }
 import ./planner { Planner }
 import ./portions { Payload, Portion, Run }
-import ./satellite { Satellite }
+import ./satellite { Burst, Satellite }
 import ./scenario { Scenario }
 import ./station { Station }
 
@@ -18,14 +18,19 @@ pub type Uplink =
   | delivered(Int)
   | overtaken(Int)  // The satellite took the receipts, but already had a newer plan.
 
+// Portions that were sent back to back from one of a pass's slots on.
+pub data Stretch { first_slot: Int, runs: List<Run> }
+
 pub data Contact {
   pass: PassId,
   uplink: Uplink,
   freed: List<Run>,
   plan: Int?,  // The one that the satellite followed.
-  sent: List<Run>,
+  stretches: List<Stretch>,
   caught: List<Run>,
 }
+
+pub fn Contact.sent(self) -> List<Run> { @stretches.flat_map(stretch => stretch.runs) }
 
 pub type Event =
   | recorded(file: FileId, kept: Int)
@@ -257,28 +262,39 @@ fn World.fly(edit self, pass: PassId) {
   command = @station_of(pass).open(pass)
   (uplink, freed) = @send_up(pass, command)
 
-  frames = @satellite.transmit(pass)
-  var caught = List<Portion>()
-  for frame in @network.downlink(@mission, pass, frames) {
-    if @station_of(pass).hear_frame(pass, frame) { caught.push(frame.portion) }
-  }
-
-  // The status goes down with every frame, and by itself in the first and last seconds.
-  if not caught.is_empty()
-      or @network.is_heard(window.station, window.start)
-      or @network.is_heard(window.station, window.end - 1) {
-    status = @satellite.status()
-    @station_of(pass).hear_status(pass, status)
-  }
-
+  burst = @satellite.open(pass)
+  caught = @send_down(pass, burst, [window.start, window.end - 1])
   @note(:contact(Contact {
     pass,
     uplink,
     freed: portions.runs_of(freed.sorted()),
-    plan: @satellite.status().plan,
-    sent: portions.runs_of(frames.map(frame => frame.portion)),
+    plan: burst.status.plan,
+    stretches: [stretch_of(burst)],
     caught: portions.runs_of(caught),
   }))
+}
+
+fn stretch_of(burst: Burst) -> Stretch {
+  runs = portions.runs_of(burst.frames.map(frame => frame.portion))
+  Stretch { first_slot: burst.first_slot, runs }
+}
+
+// Returns the portions that the station caught. The status goes down with every frame, and by
+// itself at each of `status_times`.
+fn World.send_down(edit self, pass: PassId, burst: Burst, status_times: [Int]) -> List<Portion> {
+  proved require burst.is_true_to(@logs)
+
+  var caught = List<Portion>()
+  for frame in @network.downlink(@mission, pass, burst.first_slot, burst.frames) {
+    if @station_of(pass).hear_frame(pass, frame) { caught.push(frame.portion) }
+  }
+
+  station = @mission.passes[pass].station
+  if not caught.is_empty() or status_times.any(at => @network.is_heard(station, at)) {
+    @station_of(pass).hear_status(pass, burst.status)
+  }
+
+  caught
 }
 
 // Also returns the portions that the command freed.

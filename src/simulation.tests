@@ -20,7 +20,7 @@ fn four_portions(passes: [Pass], near_faults: [Fault]) -> Outcome {
 fn radio_off(start: Int, end: Int) -> Fault { Fault { trouble: :equipment, start, end } }
 
 fn Outcome.indexes_sent(self) -> List<List<Int>> {
-  @contacts().map(contact => portions.expand(contact.sent).map(portion => portion.index))
+  @contacts().map(contact => portions.expand(contact.sent()).map(portion => portion.index))
 }
 
 test "a spoiled pass's portions move to the next station that can be told in time" {
@@ -71,7 +71,7 @@ test "a log that makes way for others goes in an idle pass, and is freed before 
 
   outcome = run(scenario, 1)
   expect outcome.satellite.overflowed == []
-  expect outcome.contacts().map(contact => contact.sent.map(sent => sent.file))
+  expect outcome.contacts().map(contact => contact.sent().map(sent => sent.file))
     == [[1, 3], [0], [2, 4], []]
 }
 
@@ -184,7 +184,7 @@ test "with no faults, every plan arrives, and no portion is sent twice" {
       expect contacts[plan.carrier].uplink == expected and overdue.is_empty()
     }
 
-    sent = contacts.flat_map(contact => portions.expand(contact.sent))
+    sent = contacts.flat_map(contact => portions.expand(contact.sent()))
     expect Set.of(sent).size == sent.size
   }
 }

@@ -142,14 +142,16 @@ fn transmissions(mission: Mission, outcome: Outcome) -> List<Transmission> {
   for entry in outcome.journal {
     :contact(contact) = entry.event else continue
     caught = Set.of(portions.expand(contact.caught))
-    for slot, portion in portions.expand(contact.sent) {
-      ends_at = mission.slot_end(contact.pass, slot)
-      all.push(Transmission {
-        portion,
-        pass: contact.pass,
-        ends_at,
-        is_caught: caught.has(portion),
-      })
+    for stretch in contact.stretches {
+      for position, portion in portions.expand(stretch.runs) {
+        ends_at = mission.slot_end(contact.pass, stretch.first_slot + position)
+        all.push(Transmission {
+          portion,
+          pass: contact.pass,
+          ends_at,
+          is_caught: caught.has(portion),
+        })
+      }
     }
   }
 

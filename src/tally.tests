@@ -83,12 +83,14 @@ fn all_tries(mission: Mission, outcome: Outcome) -> List<Try> {
   for entry in outcome.journal {
     :contact(contact) = entry.event else continue
     rate = mission.passes[contact.pass].bytes_per_second
-    var bytes = 0
-    for portion in portions.expand(contact.sent) {
-      bytes += mission.portion_bytes
-      over_at = entry.at + bytes.ceil_div(rate)
-      was_caught = portions.expand(contact.caught).has(portion)
-      tries.push(Try { portion, pass: contact.pass, over_at, was_caught })
+    for stretch in contact.stretches {
+      var bytes = stretch.first_slot * mission.portion_bytes
+      for portion in portions.expand(stretch.runs) {
+        bytes += mission.portion_bytes
+        over_at = entry.at + bytes.ceil_div(rate)
+        was_caught = portions.expand(contact.caught).has(portion)
+        tries.push(Try { portion, pass: contact.pass, over_at, was_caught })
+      }
     }
   }
 

@@ -68,7 +68,7 @@ fn plan_lines(
 
 fn contact_lines(mission: Mission, contact: Contact) -> List<Text> {
   following = if contact.plan is some(number) { "follows plan {number}" } else { "has no plan" }
-  counts = "{portions.total(contact.sent)} sent, {portions.total(contact.caught)} caught"
+  counts = "{portions.total(contact.sent())} sent, {portions.total(contact.caught)} caught"
   var output: List<Text> = ["{pass_name(mission, contact.pass)} {following}: {counts}"]
   match contact.uplink {
     :unavailable => {}
@@ -81,7 +81,7 @@ fn contact_lines(mission: Mission, contact: Contact) -> List<Text> {
 
   caught = Set.of(portions.expand(contact.caught))
   missed =
-    portions.runs_of(portions.expand(contact.sent).filter(portion => not caught.has(portion)))
+    portions.runs_of(portions.expand(contact.sent()).filter(portion => not caught.has(portion)))
   for (label, runs) in [("freed", contact.freed), ("caught", contact.caught), ("missed", missed)] {
     if not runs.is_empty() { output.push("{label}: {portion_list(mission, runs)}") }
   }
