@@ -59,6 +59,12 @@ pub fn Mission.slots(self, pass: PassId) -> Int {
   (window.end - window.start) * window.bytes_per_second / @portion_bytes
 }
 
+// How many of an open pass's slots begin before this second.
+pub fn Mission.slots_begun(self, pass: PassId, now: Int) -> Int {
+  window = @passes[pass]
+  min(((now - window.start) * window.bytes_per_second).ceil_div(@portion_bytes), @slots(pass))
+}
+
 // The time by which the frame in one of a pass's slots has been sent. Frames go back to back.
 pub fn Mission.slot_end(self, pass: PassId, slot: Int) -> Int {
   window = @passes[pass]

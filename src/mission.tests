@@ -20,6 +20,12 @@ test "a window carries only whole portions" {
   expect sample().slots(1) == 0
 }
 
+test "a slot that begins partway through a second has begun by the next" {
+  // The slots begin at 100, 102.6 and 105.1 seconds.
+  expect [100, 101, 102, 103, 105, 106, 109].map(now => sample().slots_begun(0, now))
+    == [0, 1, 1, 2, 2, 3, 3]
+}
+
 test "instructions need an uplink, and time for the slowest delivery" {
   expect sample().can_instruct(0, 75)
   expect not sample().can_instruct(0, 76)

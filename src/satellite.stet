@@ -1,7 +1,7 @@
 // The satellite's rules. It records logs, sends what its plan says, and frees what it has receipts
 // for.
 import ./messages { Command, Frame, Plan, Status }
-import ./mission { ByteCount, FileId, PassId }
+import ./mission { ByteCount, FileId, Mission, PassId }
 import ./portions { Payload, Portion, Run }
 
 pub type Satellite {
@@ -16,6 +16,8 @@ pub type Satellite {
 
 // Frames that go back to back from one of a pass's slots on, and the status that goes with them.
 pub data Burst { first_slot: Int, frames: List<Frame>, status: Status }
+
+pub fn Burst.portions(self) -> List<Portion> { @frames.map(frame => frame.portion) }
 
 pub spec fn Burst.is_true_to(self, logs: [List<Payload>]) -> Bool {
   every frame in @frames {
@@ -104,6 +106,23 @@ pub fn Satellite.status(self) -> Status { Status { plan: @plan?.number, overflow
 // What it settles on as a pass opens.
 pub fn Satellite.open(self, pass: PassId) -> Burst {
   Burst { first_slot: 0, frames: @transmit(pass), status: @status() }
+}
+
+// Moves a pass that's already open over to the plan that has just arrived in it. Returns what's
+// sent in the slots that begin before this second, and what's sent in the rest.
+pub fn Satellite.change_over(
+  self,
+  mission: Mission,
+  pass: PassId,
+  opening: Burst,
+  now: Int,
+) -> (Burst, Burst) {
+  begun = mission.slots_begun(pass, now)
+  early = Burst { ..opening, frames: opening.frames.first_items(begun) }
+  sent = Set.of(early.portions())
+  var frames = @transmit(pass).filter(frame => not sent.has(frame.portion))
+  frames.truncate(mission.slots(pass) - begun)
+  (early, Burst { first_slot: begun, frames, status: @status() })
 }
 
 // The frames to send in a pass. Portions that aren't aboard are skipped.

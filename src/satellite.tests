@@ -1,5 +1,6 @@
 import ./archive { Archive }
-import ./samples { run }
+import ./mission { Pass }
+import ./samples { log_of, mission_of, run, uplink }
 
 // A command for a mission with one pass.
 fn command(number: Int, send: [Run], stored: [Run] = []) -> Command {
@@ -46,4 +47,35 @@ test "a full recorder loses the end of the new log, and says so" {
   expect satellite.record(1, portions.zeros(30, 10)) == 1
   expect satellite.used == 35
   expect satellite.status().overflowed == [run(1, 1, 2)]
+}
+
+// A pass whose five slots begin at 100, 102 and so on opens with one list, and then takes a
+// command.
+fn changed_over(first_list: [Run], late: Command, now: Int) -> (Burst, Burst) {
+  mission = mission_of([log_of(10)], [Pass { ..uplink(100), bytes_per_second: 5 }])
+  var satellite = Satellite(100)
+  _ = satellite.record(0, portions.zeros(100, 10))
+  _ = satellite.obey(command(1, first_list))
+  opening = satellite.open(0)
+  _ = satellite.obey(late)
+  satellite.change_over(mission, 0, opening, now)
+}
+
+fn Burst.indexes(self) -> List<Int> { @frames.map(frame => frame.portion.index) }
+
+test "a late plan gets the slots that haven't begun, and what doesn't fit isn't sent" {
+  (early, late) = changed_over([run(0, 0, 5)], command(2, [run(0, 5, 5)]), each(103, 104))
+  expect early.indexes() == [0, 1] and early.status.plan == 1
+  expect late.indexes() == [5, 6, 7] and late.status.plan == 2 and late.first_slot == 2
+}
+
+test "a late plan can't use slots that went by empty" {
+  (early, late) = changed_over([run(0, 0, 1)], command(2, [run(0, 5, 5)]), 108)
+  expect early.indexes() == [0] and late.indexes() == [5] and late.first_slot == 4
+}
+
+test "what's already sent, or no longer aboard, takes none of a late plan's slots" {
+  with_receipts = command(2, [run(0, 0, 5)], stored: [run(0, 0, 1), run(0, 9, 1)])
+  (early, late) = changed_over([run(0, 9, 1), run(0, 2, 3)], with_receipts, 104)
+  expect early.indexes() == [9, 2] and late.indexes() == [1, 3, 4]
 }

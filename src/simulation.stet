@@ -275,8 +275,7 @@ fn World.fly(edit self, pass: PassId) {
 }
 
 fn stretch_of(burst: Burst) -> Stretch {
-  runs = portions.runs_of(burst.frames.map(frame => frame.portion))
-  Stretch { first_slot: burst.first_slot, runs }
+  Stretch { first_slot: burst.first_slot, runs: portions.runs_of(burst.portions()) }
 }
 
 // Returns the portions that the station caught. The status goes down with every frame, and by
