@@ -46,9 +46,19 @@ fn Network.is_cut_off(self, station: StationId, now: Int) -> Bool {
   @conditions[station].faults.any(fault => fault.trouble is :link and fault.overlaps(now, now + 1))
 }
 
-// Whether a command or a status that's sent by radio in this second gets through.
+// Whether a status that's sent by radio in this second gets through.
 pub fn Network.is_heard(edit self, station: StationId, now: Int) -> Bool {
   signal(edit @rng, @conditions[station].faults, now, now + 1) is :clear
+}
+
+// When a command gets through, if it's tried in each second from `from`, and before `until`.
+pub fn Network.first_heard(edit self, station: StationId, from: Int, until: Int) -> Int? {
+  faults = @conditions[station].faults.filter(fault => fault.overlaps(from, until))
+  for at in from..until {
+    if signal(edit @rng, faults, at, at + 1) is :clear { return at }
+  }
+
+  none
 }
 
 // What reaches the station of frames that are sent back to back from one of a pass's slots on.

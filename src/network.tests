@@ -67,3 +67,15 @@ test "weather and equipment stop commands too" {
   var network = during(each(:equipment, :weather(100)), 100, 101)
   expect [99, 100, 101].map(now => network.is_heard(0, now)) == [true, false, true]
 }
+
+test "each try at a command has its own luck" {
+  var network = during(:weather(50), 0, 100)
+  times = List.filled_by(8000, _ => network.first_heard(0, 0, 3))
+
+  // 200 is at least four standard deviations.
+  for at, expected in [4000, 2000, 1000] {
+    expect (times.count(time => time == at) - expected).abs() <= 200
+  }
+
+  expect (times.count(time => time is none) - 1000).abs() <= 200
+}

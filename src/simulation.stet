@@ -15,8 +15,8 @@ pub type Uplink =
   | unavailable
   | no_command
   | spoiled(Int)
-  | delivered(Int)
-  | overtaken(Int)  // The satellite took the receipts, but already had a newer plan.
+  | delivered(Int, at: Int)
+  | overtaken(Int, at: Int)  // The satellite took the receipts, but already had a newer plan.
 
 // Portions that were sent back to back from one of a pass's slots on.
 pub data Stretch { first_slot: Int, runs: List<Run> }
@@ -25,7 +25,7 @@ pub data Contact {
   pass: PassId,
   uplink: Uplink,
   freed: List<Run>,
-  plan: Int?,  // The one that the satellite followed.
+  plan: Int?,  // The one that the pass ended on.
   stretches: List<Stretch>,
   caught: List<Run>,
 }
@@ -44,6 +44,9 @@ pub data Outcome { journal: List<Entry>, archive: Archive, satellite: Satellite,
 
 type Message = command(Frozen<Command>) | report(Frozen<Report>) | acknowledgment
 
+// A pass that opened without its command, which will get through on a later try.
+data LateUplink { pass: PassId, command: Command, opening: Burst }
+
 type Action =
   | record(FileId)
   | close(PassId)
@@ -51,13 +54,16 @@ type Action =
   | deliver(PassId, Message)
   | revise(PassId)
   | send_command(PassId, Frozen<Command>)
+  | get_through(Frozen<LateUplink>)
   | open(PassId)
 
-// Within one second, news travels before plans are made, and plans before passes open.
+// Within one second, news travels before plans are made, and plans and late commands come before
+// passes open.
 table phase(action: Action) -> Int {
   :record(_) or :close(_) or :send_report(_) or :deliver(_, _) => 0
   :revise(_) or :send_command(_, _) => 1
-  :open(_)                          => 2
+  :get_through(_)                   => 2
+  :open(_)                          => 3
 }
 
 data Scheduled { at: Int, sequence: Int, action: Action }
@@ -139,12 +145,17 @@ spec fn World.will_record(self, file: FileId) -> Bool {
 spec fn is_backed_by(action: Action, archive: Archive) -> Bool {
   match action {
     :send_command(_, command) | :deliver(_, :command(command)) => command.is_backed_by(archive)
+    :get_through(late) => late.command.is_backed_by(archive)
     else => true
   }
 }
 
 spec fn is_true_to(action: Action, logs: [List<Payload>]) -> Bool {
-  action is not :deliver(_, :report(report)) or report.is_true_to(logs)
+  match action {
+    :deliver(_, :report(report)) => report.is_true_to(logs)
+    :get_through(late) => late.opening.is_true_to(logs)
+    else => true
+  }
 }
 
 // Runs until every pass is over and every report is acknowledged.
@@ -215,7 +226,8 @@ fn World.perform(edit self, action: Action) {
     }
     :revise(pass) => @revise(pass)
     :send_command(pass, command) => @send(pass, :command(command))
-    :open(pass) => @fly(pass)
+    :get_through(late) => @get_through(late)
+    :open(pass) => @open(pass)
     :close(pass) => {
       @station_of(pass).close(pass)
       @send_report(pass)
@@ -255,32 +267,104 @@ fn World.deliver(edit self, pass: PassId, message: Message) {
   }
 }
 
-// Plays a whole pass as it opens. The satellite settles then what it'll send, and the station tells
+// Plays a whole pass as it opens, unless its command will get through later. The station tells
 // nobody until it closes.
-fn World.fly(edit self, pass: PassId) {
-  window = @mission.passes[pass]
-  command = @station_of(pass).open(pass)
-  (uplink, freed) = @send_up(pass, command)
+fn World.open(edit self, pass: PassId) {
+  held = @station_of(pass).open(pass)
+  (uplink, freed) = @send_up(pass, held) else return
+  @fly(pass, uplink, freed, [@satellite.open(pass)])
+}
 
-  burst = @satellite.open(pass)
-  caught = @send_down(pass, burst, [window.start, window.end - 1])
-  @note(:contact(Contact {
+// Also returns the portions that the command freed. Returns none if it's left to get through later.
+fn World.send_up(edit self, pass: PassId, held: Command?) -> (Uplink, List<Portion>)? {
+  proved require held is not some(command) or command.is_backed_by(@planner.archive)
+
+  // The satellite is told nothing, unless the pass has an uplink and the command gets through now.
+  claim identical(@satellite, old @satellite)
+    or (@mission.passes[pass].has_uplink
+      and result is some((:delivered(_, at) | :overtaken(_, at), _))
+      and at == @now)
+
+  window = @mission.passes[pass]
+  if not window.has_uplink { return (:unavailable, []) }
+  command = held else return (:no_command, [])
+  at = @network.first_heard(window.station, window.start, station.gives_up_at(window))
+    else return (:spoiled(command.plan.number), [])
+  if at == @now { return @hand_over(command) }
+
+  // Passes open in order, so commands that get through in the same second act in that order too.
+  @schedule(at, :get_through(Frozen.of(LateUplink {
+    pass,
+    command,
+    opening: @satellite.open(pass),
+  })))
+
+  none
+}
+
+fn World.get_through(edit self, late: LateUplink) {
+  proved require late.command.is_backed_by(@planner.archive) and late.opening.is_true_to(@logs)
+
+  (uplink, freed) = @hand_over(late.command)
+  if uplink is :overtaken(_, _) {
+    @fly(late.pass, uplink, freed, [late.opening])
+  } else {
+    (early, rest) = @satellite.change_over(@mission, late.pass, late.opening, @now)
+    @fly(late.pass, uplink, freed, [early, rest])
+  }
+}
+
+// Gives the satellite a command that has got through. Also returns the portions that it freed.
+fn World.hand_over(edit self, command: Command) -> (Uplink, List<Portion>) {
+  proved require command.is_backed_by(@planner.archive)
+
+  // A plan that's called delivered is the one that the satellite now follows.
+  claim if result.0 is :delivered(number, _) { @satellite.status().plan == number }
+  claim if result.0 is :overtaken(number, _) {
+    @satellite.status().plan is some(followed) and followed > number
+  }
+
+  number = command.plan.number
+  freed = @satellite.obey(command)
+  is_newest = @satellite.status().plan == number
+  (if is_newest { :delivered(number, @now) } else { :overtaken(number, @now) }, freed)
+}
+
+// Sends down all of a pass, which has two bursts if its plan changed partway, and otherwise one.
+fn World.fly(edit self, pass: PassId, uplink: Uplink, freed: [Portion], bursts: [Burst]) {
+  proved require every burst in bursts { burst.is_true_to(@logs) }
+
+  window = @mission.passes[pass]
+  last = bursts.size - 1
+  var caught = List<Portion>()
+  for index, burst in bursts {
+    received = @send_down(pass, burst)
+    caught.extend(received)
+
+    // The status goes down with every frame, and by itself in the first and last seconds.
+    if not received.is_empty()
+        or (index == 0 and @network.is_heard(window.station, window.start))
+        or (index == last and @network.is_heard(window.station, window.end - 1)) {
+      @station_of(pass).hear_status(pass, burst.status)
+    }
+  }
+
+  @note_contact(Contact {
     pass,
     uplink,
     freed: portions.runs_of(freed.sorted()),
-    plan: burst.status.plan,
-    stretches: [stretch_of(burst)],
+    plan: bursts[last].status.plan,
+    stretches: bursts.map(stretch_of),
     caught: portions.runs_of(caught),
-  }))
+  })
 }
 
 fn stretch_of(burst: Burst) -> Stretch {
   Stretch { first_slot: burst.first_slot, runs: portions.runs_of(burst.portions()) }
 }
 
-// Returns the portions that the station caught. The status goes down with every frame, and by
-// itself at each of `status_times`.
-fn World.send_down(edit self, pass: PassId, burst: Burst, status_times: [Int]) -> List<Portion> {
+// Returns the portions that the station caught.
+fn World.send_down(edit self, pass: PassId, burst: Burst) -> List<Portion> {
   proved require burst.is_true_to(@logs)
 
   var caught = List<Portion>()
@@ -288,35 +372,7 @@ fn World.send_down(edit self, pass: PassId, burst: Burst, status_times: [Int]) -
     if @station_of(pass).hear_frame(pass, frame) { caught.push(frame.portion) }
   }
 
-  station = @mission.passes[pass].station
-  if not caught.is_empty() or status_times.any(at => @network.is_heard(station, at)) {
-    @station_of(pass).hear_status(pass, burst.status)
-  }
-
   caught
-}
-
-// Also returns the portions that the command freed.
-fn World.send_up(edit self, pass: PassId, held: Command?) -> (Uplink, List<Portion>) {
-  proved require held is not some(command) or command.is_backed_by(@planner.archive)
-
-  // The satellite is told nothing, unless the pass has an uplink and the command gets through.
-  claim identical(@satellite, old @satellite)
-    or (@mission.passes[pass].has_uplink and result.0 is :delivered(_) | :overtaken(_))
-
-  // A plan that's called delivered is the one that the satellite now follows.
-  claim if result.0 is :delivered(number) { @satellite.status().plan == number }
-  claim if result.0 is :overtaken(number) {
-    @satellite.status().plan is some(followed) and followed > number
-  }
-
-  window = @mission.passes[pass]
-  if not window.has_uplink { return (:unavailable, []) }
-  command = held else return (:no_command, [])
-  number = command.plan.number
-  if not @network.is_heard(window.station, @now) { return (:spoiled(number), []) }
-  freed = @satellite.obey(command)
-  (if @satellite.status().plan == number { :delivered(number) } else { :overtaken(number) }, freed)
 }
 
 // Puts a message, going either way, on the link between the planner and the pass's station.
@@ -340,3 +396,14 @@ fn World.schedule(edit self, at: Int, take action: Action) {
 }
 
 fn World.note(edit self, take event: Event) { @journal.push(Entry { at: @now, event }) }
+
+// A pass is noted where it opened, even if it had to wait for its command. That's after all else in
+// that second, apart from later passes.
+fn World.note_contact(edit self, take contact: Contact) {
+  at = @mission.passes[contact.pass].start
+  place = @journal.partition_point(entry => {
+    if entry.event is :contact(other) { other.pass < contact.pass } else { entry.at <= at }
+  })
+
+  @journal.insert(place, Entry { at, event: :contact(contact) })
+}

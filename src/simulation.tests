@@ -8,6 +8,14 @@ fn Outcome.contacts(self) -> List<Contact> {
   @journal.filter_map(entry => if entry.event is :contact(contact) { contact } else { none })
 }
 
+// The journal, with each pass moved to the second in which its command acted.
+fn Outcome.in_order_of_effect(self) -> List<Entry> {
+  @journal.sorted_by(entry => {
+    :contact(contact) = entry.event else return (entry.at, 0)
+    (if contact.uplink is :delivered(_, at) | :overtaken(_, at) { at } else { entry.at }, 1)
+  })
+}
+
 fn small_scenario(passes: [Pass], near_faults: [Fault]) -> Scenario {
   conditions: List<Conditions> = [Conditions { faults: near_faults }, Conditions {}]
   Scenario { mission: mission_of([log_of(4)], passes), conditions, logs: [portions.zeros(40, 10)] }
@@ -53,6 +61,32 @@ test "a plan uses a report that comes in the same second, but not one that comes
   expect four_portions([uplink(100), uplink(149)], faults).indexes_sent() == [[0, 1], [2, 3]]
 }
 
+test "a command is tried in each second of its pass, 900 times at most" {
+  (end, clear_at, expected) = each(
+    (110, 101, Uplink.delivered(1, 101)),
+    (110, 109, Uplink.delivered(1, 109)),
+    (110, 110, Uplink.spoiled(1)),
+    (2000, 999, Uplink.delivered(1, 999)),
+    (2000, 1000, Uplink.spoiled(1)),
+  )
+  outcome = four_portions([Pass { ..uplink(100), end }], [radio_off(100, clear_at)])
+  expect outcome.contacts()[0].uplink == expected
+}
+
+test "a command that reaches the station after its pass opens isn't tried" {
+  var world = World(small_scenario([uplink(100)], [radio_off(100, 105)]), 1)
+  while world.agenda.pop(is_sooner) is some(next) {
+    world.now = next.at
+    if next.action is :deliver(_, :command(_)) and next.at <= 100 {
+      world.schedule(101, next.action)  // No simulated link is this late by itself.
+    } else {
+      world.perform(next.action)
+    }
+  }
+
+  expect world.satellite.status().plan is none
+}
+
 test "a log that makes way for others goes in an idle pass, and is freed before the recorder fills" {
   files = [
     LogFile { ..log_of(1), priority: 1 },  // This one makes way.
@@ -80,7 +114,7 @@ test "each recorded portion is always aboard or archived, with its own bytes" {
     scenario = random_scenario(seed)
     outcome = run(scenario, seed)
     var aboard = Set<Portion>(), archived = Set<Portion>()
-    for entry in outcome.journal {
+    for entry in outcome.in_order_of_effect() {
       match entry.event {
         :recorded(file, kept) =>
           aboard.extend(portions.expand([Run { file, first: 0, count: kept }]))
@@ -152,11 +186,11 @@ test "the status is heard in a pass's first second, in its last, or with any fra
 test "an uplink frees all that was archived when its plan was made" {
   for seed in 0..1000 {
     var unfreed = Set<Portion>(), owed = Map<PassId, Set<Portion>>()
-    for entry in run(random_scenario(seed), seed).journal {
+    for entry in run(random_scenario(seed), seed).in_order_of_effect() {
       match entry.event {
         :reported(_, stored) => unfreed.extend(portions.expand(stored))
         :planned(plan, _) => owed[plan.carrier] = unfreed
-        :contact(contact) => if contact.uplink is :delivered(_) | :overtaken(_) {
+        :contact(contact) => if contact.uplink is :delivered(_, _) | :overtaken(_, _) {
           freed = Set.of(portions.expand(contact.freed))
           expect freed == owed[contact.pass].intersection(unfreed)
           unfreed = unfreed.difference(freed)
@@ -175,10 +209,11 @@ test "with no faults, every plan arrives, and no portion is sent twice" {
     for entry in outcome.journal {
       :planned(plan, overdue) = entry.event else continue
       is_overtaken = contacts[..plan.carrier].any(contact => (contact.plan else 0) > plan.number)
+      start = scenario.mission.passes[plan.carrier].start
       expected: Uplink = if is_overtaken {
-        :overtaken(plan.number)
+        :overtaken(plan.number, start)
       } else {
-        :delivered(plan.number)
+        :delivered(plan.number, start)
       }
 
       expect contacts[plan.carrier].uplink == expected and overdue.is_empty()

@@ -2,12 +2,14 @@
 // planner acknowledges it.
 import ./archive { Archive }
 import ./messages { Command, Frame, Report, Status }
-import ./mission { PassId, Site }
+import ./mission { Pass, PassId, Site }
 import ./portions { Payload }
 
 // The pause before a report is repeated doubles from the first of these to the second.
 const first_pause = 10
 const longest_pause = 3600
+
+const max_tries = 900
 
 type Unacknowledged { report: Frozen<Report>, pause: Int = first_pause }
 
@@ -48,6 +50,10 @@ pub fn Station.open(edit self, pass: PassId) -> Command? {
   @catches[pass] = Report { pass }
   @commands.swap_remove(pass)
 }
+
+// A command is tried once a second, from when its pass opens until it gets through or this time
+// comes.
+pub fn gives_up_at(window: Pass) -> Int { min(window.start + max_tries, window.end) }
 
 pub fn Station.hear_status(edit self, pass: PassId, status: Status) {
   @catches[pass].status = status

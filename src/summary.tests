@@ -53,7 +53,7 @@ fn overlapping_summary(near_faults: [Fault]) -> Text {
   passes = [uplink(100), uplink(1000, station: 1), Pass { ..uplink(1001), bytes_per_second: 5 }]
   mission = mission_of([log_of(4)], passes)
   near = Conditions { faults: near_faults + [Fault { trouble: :equipment, start: 105, end: 110 }] }
-  far = Conditions { faults: [Fault { trouble: :equipment, start: 1000, end: 1001 }] }
+  far = Conditions { faults: [Fault { trouble: :link, start: 0, end: 1001 }] }
   scenario = Scenario { mission, conditions: [near, far], logs: [portions.zeros(40, 10)] }
   outcome = simulation.run(scenario, 1)
   sections(mission, outcome, tally.files(mission, outcome)).join("\n")

@@ -70,13 +70,16 @@ fn contact_lines(mission: Mission, contact: Contact) -> List<Text> {
   following = if contact.plan is some(number) { "follows plan {number}" } else { "has no plan" }
   counts = "{portions.total(contact.sent())} sent, {portions.total(contact.caught)} caught"
   var output: List<Text> = ["{pass_name(mission, contact.pass)} {following}: {counts}"]
+  start = mission.passes[contact.pass].start
   match contact.uplink {
     :unavailable => {}
     :no_command => output.push("uplink: no command reached the station in time")
     :spoiled(number) => output.push("uplink: plan {number} didn't get through")
-    :delivered(number) => output.push("uplink: plan {number} is aboard")
-    :overtaken(number) =>
-      output.push("uplink: plan {number} got through, but a newer one is aboard")
+    :delivered(number, at) =>
+      output.push("uplink: plan {number} is aboard{time_if_late(at, start)}")
+    :overtaken(number, at) => output.push(
+      "uplink: plan {number} got through{time_if_late(at, start)}, but a newer one is aboard"
+    )
   }
 
   caught = Set.of(portions.expand(contact.caught))
@@ -87,4 +90,8 @@ fn contact_lines(mission: Mission, contact: Contact) -> List<Text> {
   }
 
   output
+}
+
+fn time_if_late(at: Int, start: Int) -> Text {
+  if at > start { " at {at}s" } else { "" }
 }

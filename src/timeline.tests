@@ -19,7 +19,7 @@ test "a run with every kind of trouble" {
     ],
   }
 
-  far = Conditions { faults: [Fault { trouble: :weather(100), start: 600, end: 601 }] }
+  far = Conditions { faults: [Fault { trouble: :weather(100), start: 600, end: 610 }] }
   scenario = Scenario { mission, conditions: [near, far], logs: [portions.zeros(50, 10)] }
   expect lines(mission, simulation.run(scenario, 1).journal).join("\n") == """
       0s  log is recorded: 5 portions, but the recorder has room for only 4
@@ -49,7 +49,7 @@ test "a run with every kind of trouble" {
             uplink: plan 3 is aboard
             freed: log[1,3-4]
     815s  report of pass 5 (near): 0 portions archived
-    836s  report of pass 4 (far): 0 portions archived
+    820s  report of pass 4 (far): 0 portions archived
     865s  plan 4, to go up in pass 6 (near): as plan 3, except
             pass 6 (near) 1/2: log[2]
     900s  pass 6 (near) follows plan 4: 1 sent, 1 caught
