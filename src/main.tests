@@ -142,3 +142,24 @@ test "a folder that has files in it is refused" with scenarios {
 test "two runs don't mix their files in one folder" with scenarios {
   with_tool(() => check_concurrent("clear --logs logs --out got", "broken --logs logs --out got"))
 }
+
+// Each NAME.json is a scenario, and NAME.txt is what it prints.
+const golden = embed "golden/"
+
+test "runs in which a command's first try is spoiled" with scenarios {
+  (name, exit_code) = each(
+    ("one_second_fault", 0),
+    ("rest_is_planned_again", 0),
+    ("plan_changes_partway", 0),
+    ("late_receipts", 1),
+    ("last_second", 1),
+    ("late_and_overtaken", 1),
+    ("overlapping_passes", 1),
+    ("most_tries", 0),
+  )
+  with_tool(() => {
+    for (file, contents) in golden { write_file(file, contents) }
+    stdout = read_file("{name}.txt") else panic("each scenario has its output")
+    expect run_command("{name}.json") == CommandResult { exit_code, stdout }
+  })
+}

@@ -1,0 +1,11 @@
+{
+  "portion_bytes": 10,
+  "recorder_bytes": 200,
+  "files": [{"name": "a.log", "bytes": 50}],
+  "stations": [{"name": "north"}],
+  "passes": [
+    {"station": "north", "start": 100, "end": 110, "bytes_per_second": 5, "uplink": true},
+    {"station": "north", "start": 200, "end": 210, "bytes_per_second": 5, "uplink": true}
+  ],
+  "faults": [{"station": "north", "start": 90, "end": 103, "kind": "weather"}]
+}
