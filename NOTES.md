@@ -35,6 +35,7 @@
 - If a late plan is the newest that the satellite has heard, the slots of its pass that begin before that second carry what they would have without it. The rest carry the new plan's list for the pass, from its top, leaving out what isn't aboard and what the pass has already sent. What doesn't fit isn't sent or listed as missed, and is planned again.
 - Such a plan settles the status afresh. A report carries the last status that its station heard.
 - A pass has one entry in the timeline, at the time that it opens. It names the plan that the pass ended on, covers all that the pass freed, sent, caught and missed, and gives the time of a command that got through after the first second.
+- Once a report has named a plan as aboard, the planner never takes it as missed, even if a status from before it got through comes in later.
 - A report is overdue once its pass's end plus the link's longest delay has gone by.
 - A station repeats a report after a round trip plus a pause, which doubles from 10 seconds to an hour. The run ends when every report is acknowledged.
 - Passes are numbered from 1 in the order that they open, with uplinks first among those that open together.

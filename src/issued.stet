@@ -8,11 +8,13 @@ pub type Fate = unknown | aboard | missed
 // `receipt_count` is how many receipts the archive had when the plan was made.
 pub data Issued { plan: Frozen<Plan>, receipt_count: Size, fate: Fate = :unknown }
 
-// The plan should be up by now, but the satellite follows an older one or none, or nothing was
-// heard in its carrier and nothing else is known.
+// The plan should be up by now, but the satellite has never named it and follows an older one or
+// none, or nothing was heard in its carrier and nothing else is known.
 spec fn shows_miss(entry: Issued, pass: PassId, status: Status?) -> Bool {
   heard = status else return pass == entry.plan.carrier and entry.fate == :unknown
-  pass >= entry.plan.carrier and (heard.plan is not some(number) or number < entry.plan.number)
+  entry.fate != :aboard
+    and pass >= entry.plan.carrier
+    and (heard.plan is not some(number) or number < entry.plan.number)
 }
 
 pub spec fn fate_after(entry: Issued, pass: PassId, status: Status?) -> Fate {
@@ -24,14 +26,15 @@ pub spec fn fate_after(entry: Issued, pass: PassId, status: Status?) -> Fate {
 pub fn Issued.learn(edit self, pass: PassId, status: Status?) {
   claim identical(self, Issued { ..old self, fate: fate_after(old self, pass, status) })
 
-  // Only the satellite's naming this very plan puts it aboard, and silence never takes that back.
+  // Only the satellite's naming this very plan puts it aboard, and nothing takes that back.
   claim if @fate == :aboard { old @fate == :aboard or status?.plan == @plan.number }
-  claim if old @fate == :aboard and status is none { @fate == :aboard }
+  claim if old @fate == :aboard { @fate == :aboard }
 
-  if pass < @plan.carrier { return }
+  // If the plan got through late, a status that was settled before then may still come in.
+  if pass < @plan.carrier or @fate is :aboard { return }
   heard = status else {
     // Silence is only a sign that the plan missed, so the satellite's own word overrules it.
-    if pass == @plan.carrier and @fate is :unknown { @fate = :missed }
+    if pass == @plan.carrier { @fate = :missed }
     return
   }
 

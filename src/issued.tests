@@ -49,3 +49,10 @@ test "the satellite's word overrules silence, whichever report is first" {
   expect number_expected_in(after_hearing(reports), 5) == 2
   expect receipts_delivered(after_hearing(reports)) == 20
 }
+
+test "word that a plan is aboard overrules a status from before it got through, in either order" {
+  var reports: List<(PassId, Status?)> = [(3, Status { plan: 1 }), (4, Status { plan: 2 })]
+  if each(false, true) { reports.reverse() }
+  expect number_expected_in(after_hearing(reports), 5) == 2
+  expect receipts_delivered(after_hearing(reports)) == 20
+}

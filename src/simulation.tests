@@ -170,6 +170,19 @@ test "each plan has all that's known to be unreceived, as far as there's room, a
   }
 }
 
+test "a pass that opened before a late command doesn't make the planner forget that it's aboard" {
+  // The second pass reports that it had no plan, just after the first has reported plan 1.
+  passes = [uplink(100), downlink(102), downlink(290), uplink(300), downlink(400), downlink(500)]
+  scenario = Scenario {
+    mission: mission_of([log_of(6)], passes),
+    conditions: [Conditions { faults: [radio_off(100, 104)] }, Conditions {}],
+    logs: [portions.zeros(60, 10)],
+  }
+
+  expect audited(scenario, 1).plans.size == 2
+  expect run(scenario, 1).indexes_sent() == [[0], [], [4, 5], [1, 2], [3], []]
+}
+
 // Whether a station hears the status in a pass from 200 to 215, whose frames end at 205 and 210.
 fn hears_status(faults: [Fault]) -> Bool {
   scenario = small_scenario([uplink(100), Pass { ..downlink(200), end: 215 }], faults)
