@@ -61,6 +61,40 @@ pub fn random_scenario(seed: Int) -> Scenario {
   }
 }
 
+// A scenario whose passes open in groups, a few seconds apart, and have short faults, often from
+// their first second. None of its weather is partial.
+pub fn patchy_scenario(seed: Int) -> Scenario {
+  var scenario = random_scenario(seed), rng = random.new(~seed)
+  for edit conditions in scenario.conditions {
+    conditions.faults.retain(fault => fault.trouble is :link)
+  }
+
+  var passes = List<Pass>()
+  for pass in scenario.mission.passes {
+    start = 100 + pass.start.round_up(150) + rng.below(6)
+    end = start + 1 + rng.below(20)
+    passes.push(Pass { ..pass, start, end, bytes_per_second: 1 + rng.below(15) })
+    for from in [start, start + rng.below(end - start)] {
+      trouble: Trouble = if rng.chance(0.5) { :equipment } else { :weather(100) }
+      fault = Fault { trouble, start: from, end: from + 1 + rng.below(8) }
+      if rng.chance(0.6) { scenario.conditions[pass.station].faults.push(fault) }
+    }
+  }
+
+  files = scenario.mission.files.map(file => LogFile {
+    ..file,
+    recorded_at: 98 + file.recorded_at.round_up(150) + rng.below(10),
+  })
+
+  scenario.mission = Mission {
+    ..scenario.mission,
+    files,
+    passes: passes.sorted_by(pass => pass.start),
+  }
+
+  scenario
+}
+
 fn random_conditions(edit rng: random.Rng) -> Conditions {
   troubles: List<Trouble> = [:weather(40), :weather(100), :equipment, :link]
   faults = List.filled_by(rng.below(4), _ => {

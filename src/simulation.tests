@@ -2,10 +2,17 @@
 import ./audit { Audit }
 import ./mission { LogFile, Pass }
 import ./network { Conditions, Fault }
-import ./samples { downlink, log_of, mission_of, random_scenario, uplink }
+import ./replay
+import ./samples { downlink, log_of, mission_of, patchy_scenario, random_scenario, uplink }
 
 fn Outcome.contacts(self) -> List<Contact> {
   @journal.filter_map(entry => if entry.event is :contact(contact) { contact } else { none })
+}
+
+fn Contact.slots_used(self) -> List<Int> {
+  @stretches.flat_map(
+    stretch => List.filled_by(portions.total(stretch.runs), i => stretch.first_slot + i)
+  )
 }
 
 // The journal, with each pass moved to the second in which its command acted.
@@ -110,8 +117,9 @@ test "a log that makes way for others goes in an idle pass, and is freed before 
 }
 
 test "each recorded portion is always aboard or archived, with its own bytes" {
+  is_patchy = each(false, true)
   for seed in 0..1000 {
-    scenario = random_scenario(seed)
+    scenario = if is_patchy { patchy_scenario(seed) } else { random_scenario(seed) }
     outcome = run(scenario, seed)
     var aboard = Set<Portion>(), archived = Set<Portion>()
     for entry in outcome.in_order_of_effect() {
@@ -159,8 +167,9 @@ fn audited(scenario: Scenario, seed: Int) -> Audit {
 }
 
 test "each plan has all that's known to be unreceived, as far as there's room, and nothing else" {
+  is_patchy = each(false, true)
   for seed in 0..1000 {
-    scenario = random_scenario(seed)
+    scenario = if is_patchy { patchy_scenario(seed) } else { random_scenario(seed) }
     carriers = audited(scenario, seed).plans.map(plan => plan.carrier)
     for pass, window in scenario.mission.passes {
       site = scenario.mission.sites[window.station]
@@ -194,6 +203,72 @@ test "the status is heard in a pass's first second, in its last, or with any fra
   expect hears_status([radio_off(200, 214)])
   expect hears_status([radio_off(200, 205), radio_off(210, 215)])
   expect not hears_status([radio_off(200, 206), radio_off(210, 215)])
+}
+
+test "a report has the last status that its station heard" {
+  // The second pass has two frames in its first second, and the other two in the next.
+  passes = [Pass { ..uplink(100), end: 101 }, Pass { ..uplink(200), bytes_per_second: 20 }]
+  scenario = small_scenario(passes, [
+    Fault { trouble: :weather(50), start: 200, end: 202 },
+    radio_off(202, 210),
+  ])
+  var seen = Set<(Int?, Int?)>()  // The plans of the last frame that was caught, and of the report.
+  for seed in 0..1000 {
+    contact = run(scenario, seed).contacts()[1]
+    if contact.uplink != :delivered(2, 201) { continue }
+    last =
+      portions.expand(contact.caught).last().map(portion => if portion.index < 2 { 1 } else { 2 })
+    seen.add((last, audited(scenario, seed).reports[1].status?.plan))
+  }
+
+  // With no frame, it depends on the luck of the first second's status.
+  expect seen == Set.of([(some(2), some(2)), (some(1), some(1)), (none, some(1)), (none, none)])
+}
+
+test "each pass goes as a second-by-second model says" {
+  for seed in 0..1000 {
+    scenario = patchy_scenario(seed)
+    var world = World(scenario, seed)
+    var held = Map<PassId, Command>()
+    var reports = Map<PassId, Report>()
+    while world.agenda.pop(is_sooner) is some(next) {
+      world.now = next.at
+      world.perform(next.action)
+      if next.action is :deliver(pass, :command(command)) { held[pass] = command.value }
+      if next.action is :deliver(pass, :report(report)) { reports[pass] = report.value }
+    }
+
+    expect world.journal.map(entry => entry.at).is_sorted()
+    entries = world.journal.filter(entry => entry.event is :contact(_))
+    expect entries.map(entry => entry.at)
+      == scenario.mission.passes.map(window => Int(window.start))
+    for pass, flight in replay.flights(scenario, held) {
+      :contact(contact) = entries[pass].event else panic("only contacts were kept")
+      expect contact.pass == pass
+        and contact.uplink == flight.uplink
+        and contact.plan == flight.plan
+      expect Set.of(portions.expand(contact.freed)) == flight.freed
+      expect contact.slots_used() == flight.slots.map(slot => slot.number)
+      expect portions.expand(contact.sent()) == flight.slots.map(slot => slot.portion)
+      expect portions.expand(contact.caught)
+        == flight.slots.filter(slot => slot.is_caught).map(slot => slot.portion)
+      expect reports[pass].status == flight.reported_status()
+    }
+  }
+}
+
+test "no pass sends more than its window can carry, or the same portion twice" {
+  is_patchy = each(false, true)
+  for seed in 0..1000 {
+    scenario = if is_patchy { patchy_scenario(seed) } else { random_scenario(seed) }
+    for contact in run(scenario, seed).contacts() {
+      window = scenario.mission.passes[contact.pass]
+      sent = portions.expand(contact.sent())
+      expect sent.size * scenario.mission.portion_bytes
+        <= (window.end - window.start) * window.bytes_per_second
+      expect Set.of(sent).size == sent.size
+    }
+  }
 }
 
 test "an uplink frees all that was archived when its plan was made" {

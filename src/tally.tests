@@ -1,6 +1,6 @@
 import ./mission { Pass }
 import ./network { Conditions, Fault }
-import ./samples { downlink, log_of, mission_of, random_scenario, run, uplink }
+import ./samples { downlink, log_of, mission_of, patchy_scenario, random_scenario, run, uplink }
 import ./scenario { Scenario }
 
 fn outcome_of(mission: Mission, faults: [Fault] = []) -> Outcome {
@@ -76,6 +76,8 @@ fn crowded(scenario: Scenario) -> Scenario {
   Scenario { ..scenario, mission: Mission { ..scenario.mission, passes } }
 }
 
+type Sample = random | crowded | patchy
+
 data Try { portion: Portion, pass: PassId, over_at: Int, was_caught: Bool }
 
 fn all_tries(mission: Mission, outcome: Outcome) -> List<Try> {
@@ -98,9 +100,14 @@ fn all_tries(mission: Mission, outcome: Outcome) -> List<Try> {
 }
 
 test "each sending is a first try, a retry or a duplicate, by what the earlier frames did" {
-  is_crowded = each(false, true)
+  kind = each(Sample.all)
   for seed in 0..1000 {
-    scenario = if is_crowded { crowded(random_scenario(seed)) } else { random_scenario(seed) }
+    scenario = match kind {
+      :random => random_scenario(seed)
+      :crowded => crowded(random_scenario(seed))
+      :patchy => patchy_scenario(seed)
+    }
+
     outcome = simulation.run(scenario, seed)
     tries = all_tries(scenario.mission, outcome)
     var expected = Traffic { sent: tries.size }

@@ -1,0 +1,124 @@
+// A slow model of the satellite and the radio, which goes second by second and slot by slot, by the
+// rules in NOTES.md. It shares none of their code, and knows nothing of partial weather.
+import ./messages { Command, Plan, Status }
+import ./mission { FileId, PassId }
+import ./portions { Portion, Run }
+import ./scenario { Scenario }
+import ./simulation { Uplink }
+
+pub data Slot { number: Int, portion: Portion, status: Status, is_caught: Bool }
+
+pub data Flight {
+  uplink: Uplink,
+  freed: Set<Portion> = Set(),
+  plan: Int? = none,
+  slots: List<Slot> = [],  // Those that aren't empty.
+  heard_first: Status? = none,
+  heard_last: Status? = none,
+}
+
+pub fn Flight.reported_status(self) -> Status? {
+  @heard_last else @slots.last_where(slot => slot.is_caught)?.status else @heard_first
+}
+
+type Replay {
+  scenario: Scenario,
+  flights: List<Flight>,
+  aboard: Set<Portion> = Set(),
+  lost: List<Run> = [],
+  plan: Plan? = none,
+}
+
+// What happens in each pass. `held` has the commands that the stations had as their passes opened.
+pub fn flights(scenario: Scenario, held: Map<PassId, Command>) -> List<Flight> {
+  passes = scenario.mission.passes
+  var replay = Replay {
+    scenario,
+    flights: passes.map(window => Flight {
+      uplink: if window.has_uplink { :no_command } else { :unavailable },
+    }),
+  }
+
+  for now in 0..(passes.map(window => window.end).max() else 0) {
+    for file, log in scenario.mission.files {
+      if log.recorded_at == now { replay.record(file) }
+    }
+
+    for pass, window in passes {
+      if not (window.start <= now < window.end) { continue }
+      is_trying =
+        replay.flights[pass].uplink is :no_command | :spoiled(_) and now < window.start + 900
+      if is_trying and held.get(pass) is some(command) { replay.try_command(pass, command, now) }
+      if now == window.start or (replay.flights[pass].uplink is :delivered(_, at) and at == now) {
+        replay.settle(pass, now)
+      }
+    }
+  }
+
+  replay.flights
+}
+
+fn Replay.record(edit self, file: FileId) {
+  logs = @scenario.logs
+  for index, payload in logs[file] {
+    used = @aboard.keys().sum(portion => logs[portion.file][portion.index].size)
+    if used + payload.size > @scenario.mission.recorder_bytes {
+      @lost.push(Run { file, first: index, count: logs[file].size - index })
+      return
+    }
+
+    @aboard.add(Portion { file, index })
+  }
+}
+
+fn Replay.try_command(edit self, pass: PassId, command: Command, now: Int) {
+  number = command.plan.number
+  if not @is_clear(pass, now) {
+    @flights[pass].uplink = :spoiled(number)
+    return
+  }
+
+  for receipt in command.receipts {
+    if @aboard.swap_remove(receipt.portion()) { @flights[pass].freed.add(receipt.portion()) }
+  }
+
+  if number > (@plan?.number else 0) {
+    @plan = command.plan.value
+    @flights[pass].uplink = :delivered(number, now)
+  } else {
+    @flights[pass].uplink = :overtaken(number, now)
+  }
+}
+
+// Decides the status, and what goes in each of the pass's slots that hasn't begun.
+fn Replay.settle(edit self, pass: PassId, now: Int) {
+  window = @scenario.mission.passes[pass]
+  size = @scenario.mission.portion_bytes
+  rate = window.bytes_per_second
+  status = Status { plan: @plan?.number, overflowed: @lost }
+  var slots = @flights[pass].slots.filter(slot => window.start + slot.number * size / rate < now)
+  listed = if @plan is some(plan) {
+    portions.expand(plan.assignments[pass])
+  } else {
+    List<Portion>()
+  }
+
+  for number in 0..(window.end - window.start) * rate / size {
+    seconds = List.filled_by(size, byte => window.start + (number * size + byte) / rate)
+    if seconds[0] < now { continue }
+    portion = listed.first_where(
+      next => @aboard.has(next) and slots.all(slot => slot.portion != next)
+    ) else break
+    slots.push(Slot { number, portion, status, is_caught: seconds.all(at => @is_clear(pass, at)) })
+  }
+
+  @flights[pass].slots = slots
+  @flights[pass].plan = status.plan
+  if now == window.start and @is_clear(pass, now) { @flights[pass].heard_first = status }
+  if @is_clear(pass, window.end - 1) { @flights[pass].heard_last = status }
+}
+
+fn Replay.is_clear(self, pass: PassId, now: Int) -> Bool {
+  faults = @scenario.conditions[@scenario.mission.passes[pass].station].faults
+  not faults.any(fault => fault.trouble is not :link and fault.start <= now < fault.end)
+}
