@@ -19,7 +19,21 @@ pub data Fault { trouble: Trouble, start: Seconds, end: Seconds }
 // What goes wrong at one station. No node can see this.
 pub data Conditions { loss: LinkLoss = 0, duplication: Percent = 0, faults: List<Fault> = [] }
 
-pub type Network { conditions: List<Conditions>, rng: random.Rng }
+// No fault stops all of the radio's traffic in this second.
+pub spec fn Conditions.may_hear(self, at: Int) -> Bool {
+  every fault in @faults {
+    not (fault.start <= at < fault.end and fault.trouble is :equipment | :weather(100))
+  }
+}
+
+// No fault stops any of it.
+spec fn Conditions.must_hear(self, at: Int) -> Bool {
+  every fault in @faults {
+    not (fault.start <= at < fault.end) or fault.trouble is :link | :weather(0)
+  }
+}
+
+pub type Network { pub readonly conditions: List<Conditions>, rng: random.Rng }
 
 type Signal = clear | garbled | silent
 
@@ -53,6 +67,11 @@ pub fn Network.is_heard(edit self, station: StationId, now: Int) -> Bool {
 
 // When a command gets through, if it's tried in each second from `from`, and before `until`.
 pub fn Network.first_heard(edit self, station: StationId, from: Int, until: Int) -> Int? {
+  claim if result is some(at) { from <= at < until and @conditions[station].may_hear(at) }
+
+  // It never waits beyond a second that's free of faults.
+  claim every at in from..(result else until) { not @conditions[station].must_hear(at) }
+
   faults = @conditions[station].faults.filter(fault => fault.overlaps(from, until))
   for at in from..until {
     if signal(edit @rng, faults, at, at + 1) is :clear { return at }
@@ -93,6 +112,16 @@ pub fn Network.downlink(
 }
 
 fn signal(edit rng: random.Rng, faults: [Fault], from: Int, until: Int) -> Signal {
+  claim if result is :clear {
+    every fault in faults {
+      not (fault.overlaps(from, until) and fault.trouble is :equipment | :weather(100))
+    }
+  } else {
+    any fault in faults {
+      fault.overlaps(from, until) and fault.trouble is not (:link | :weather(0))
+    }
+  }
+
   var quality = Signal.clear
   for fault in faults {
     if not fault.overlaps(from, until) { continue }

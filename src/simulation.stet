@@ -3,7 +3,7 @@
 import ./archive { Archive }
 import ./messages { Command, Plan, Report }
 import ./mission { FileId, Mission, PassId }
-import ./network { Network }
+import ./network { Conditions, Network }
 import ./planner { Planner }
 import ./portions { Payload, Portion, Run }
 import ./satellite { Burst, Satellite }
@@ -100,6 +100,13 @@ type World {
 
   claim @satellite.capacity == @mission.recorder_bytes
 
+  // A late command is due in a second in which it can get through.
+  claim every next in @agenda.items() {
+    is_possible(next.action, next.at, @mission, @network.conditions)
+  }
+
+  claim every method except [station_of] { @network.conditions == old @network.conditions }
+
   // A portion leaves the recorder only if it's in the archive, and then it stays there.
   claim every method except [station_of] {
     every portion, _ in old @satellite.recorder {
@@ -158,6 +165,20 @@ spec fn is_true_to(action: Action, logs: [List<Payload>]) -> Bool {
   }
 }
 
+// The pass has an uplink, and this is one of its first 900 seconds, in which the radio may work.
+spec fn can_get_through(pass: PassId, at: Int, mission: Mission, conditions: [Conditions]) -> Bool {
+  window = mission.passes.get(pass) else return false
+  local = conditions.get(window.station) else return false
+  window.has_uplink
+    and window.start <= at < window.end
+    and at - window.start < 900
+    and local.may_hear(at)
+}
+
+spec fn is_possible(action: Action, at: Int, mission: Mission, conditions: [Conditions]) -> Bool {
+  action is not :get_through(late) or can_get_through(late.pass, at, mission, conditions)
+}
+
 // Runs until every pass is over and every report is acknowledged.
 pub fn run(scenario: Scenario, seed: Int) -> Outcome {
   claim result.archive.is_true_to(scenario.logs)
@@ -192,6 +213,7 @@ pub fn run(scenario: Scenario, seed: Int) -> Outcome {
 
 fn World.new(scenario: Scenario, seed: Int) -> World {
   claim result.logs == scenario.logs and result.mission == scenario.mission
+  claim result.network.conditions == scenario.conditions
   claim every file in 0..scenario.mission.files.size { result.will_record(file) }
 
   mission = scenario.mission
@@ -216,8 +238,18 @@ fn World.new(scenario: Scenario, seed: Int) -> World {
 
 fn World.perform(edit self, action: Action) {
   proved require is_backed_by(action, @planner.archive) and is_true_to(action, @logs)
+  proved require is_possible(action, @now, @mission, @network.conditions)
   claim if action is :record(file) { @has_recorded(file) }
   claim every file: FileId { not (old self).has_recorded(file) or @has_recorded(file) }
+
+  // Apart from recording, the satellite changes only in a second in which a command can get
+  // through.
+  claim identical(@satellite, old @satellite) or match action {
+    :record(_) => true
+    :open(pass) => can_get_through(pass, @now, @mission, @network.conditions)
+    :get_through(late) => can_get_through(late.pass, @now, @mission, @network.conditions)
+    else => false
+  }
 
   match action {
     :record(file) => {
@@ -318,6 +350,8 @@ fn World.get_through(edit self, late: LateUplink) {
 fn World.hand_over(edit self, command: Command) -> (Uplink, List<Portion>) {
   proved require command.is_backed_by(@planner.archive)
 
+  claim result.0 is :delivered(_, at) | :overtaken(_, at) and at == @now
+
   // A plan that's called delivered is the one that the satellite now follows.
   claim if result.0 is :delivered(number, _) { @satellite.status().plan == number }
   claim if result.0 is :overtaken(number, _) {
@@ -389,6 +423,7 @@ fn World.station_of(self, pass: PassId) -> edit Station { @stations[@mission.pas
 
 fn World.schedule(edit self, at: Int, take action: Action) {
   proved require is_backed_by(action, @planner.archive) and is_true_to(action, @logs)
+  proved require is_possible(action, at, @mission, @network.conditions)
   claim if old action is :record(file) { @will_record(file) }
 
   @agenda.push(Scheduled { at, sequence: @next_sequence, action }, is_sooner)
