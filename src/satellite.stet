@@ -1,7 +1,7 @@
 // The satellite's rules. It records logs, sends what its plan says, and frees what it has receipts
 // for.
 import ./messages { Command, Frame, Plan, Status }
-import ./mission { ByteCount, FileId, Mission, PassId }
+import ./mission { ByteCount, FileId, Mission, Pass, PassId }
 import ./portions { Payload, Portion, Run }
 
 pub type Satellite {
@@ -108,6 +108,9 @@ pub fn Satellite.open(self, pass: PassId) -> Burst {
   Burst { first_slot: 0, frames: @transmit(pass), status: @status() }
 }
 
+// How much a window can carry from its start until this time.
+spec fn bytes_by(window: Pass, at: Int) -> Int { (at - window.start) * window.bytes_per_second }
+
 // Moves a pass that's already open over to the plan that has just arrived in it. Returns what's
 // sent in the slots that begin before this second, and what's sent in the rest.
 pub fn Satellite.change_over(
@@ -117,6 +120,29 @@ pub fn Satellite.change_over(
   opening: Burst,
   now: Int,
 ) -> (Burst, Burst) {
+  require 0 <= pass < mission.passes.size and mission.passes[pass].start <= now
+
+  // The slots that have begun are left as they were.
+  claim result.0 == Burst { ..opening, frames: opening.frames.first_items(result.1.first_slot) }
+  claim every slot in 0..mission.slots(pass) {
+    (slot < result.1.first_slot)
+      == (slot * mission.portion_bytes < bytes_by(mission.passes[pass], now))
+  }
+
+  // The rest have as much as fits of the plan's list, without what's already sent or isn't aboard.
+  claim result.1.status == @status()
+  claim result.1.frames
+    == @transmit(pass)
+      .filter(frame => not result.0.portions().has(frame.portion))
+      .first_items(mission.slots(pass) - result.1.first_slot)
+
+  // The pass doesn't overrun its window, and sends no portion both before and after the change.
+  claim (result.1.first_slot + result.1.frames.size) * mission.portion_bytes
+    <= bytes_by(mission.passes[pass], mission.passes[pass].end)
+  claim every first in result.0.frames {
+    every second in result.1.frames { first.portion != second.portion }
+  }
+
   begun = mission.slots_begun(pass, now)
   early = Burst { ..opening, frames: opening.frames.first_items(begun) }
   sent = Set.of(early.portions())
