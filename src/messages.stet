@@ -11,6 +11,13 @@ pub data Plan {
   assignments: List<List<Run>>,  // By pass. Those before the carrier are empty.
 }
 
+// No pass's list has the same portion twice.
+pub spec fn Plan.has_no_repeats(self) -> Bool {
+  every runs in @assignments {
+    every portion: Portion { portions.copies(runs, portion) <= 1 }
+  }
+}
+
 // Goes from the planner, through the carrier's station, to the satellite.
 pub data Command { plan: Frozen<Plan>, receipts: List<Receipt> }
 

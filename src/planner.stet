@@ -126,6 +126,7 @@ pub fn Planner.revise(edit self, carrier: PassId, now: Int) -> Command? {
   claim if result is some(command) {
     can_arrive_first(@mission, command.plan)
       and fits_every_window(@mission, command.plan)
+      and command.plan.has_no_repeats()
       and command.plan.made_at == now
       and command.plan.carrier == carrier
       and every receipt in command.receipts { @archive.portions.has(receipt.portion()) }

@@ -31,11 +31,28 @@ pub fn total(runs: [Run]) -> Int { runs.sum(run => run.count) }
 
 pub fn expand(runs: [Run]) -> List<Portion> {
   claim every portion: Portion { result.has(portion) == covers(runs, portion) }
+  claim every portion: Portion {
+    result.count(each => each == portion) == copies(runs, portion)
+  }
 
-  runs.flat_map(run => List.filled_by(run.count, i => Portion {
-    file: run.file,
-    index: run.first + i,
-  }))
+  var listed = List<Portion>()
+  for done, run in runs {
+    invariant every portion: Portion {
+      listed.count(each => each == portion) == copies(runs[..done], portion)
+    }
+
+    for index in run.first..run.first + run.count {
+      invariant every portion: Portion {
+        listed.count(each => each == portion)
+          == copies(runs[..done], portion)
+            + (if portion.file == run.file and run.first <= portion.index < index { 1 } else { 0 })
+      }
+
+      listed.push(Portion { file: run.file, index })
+    }
+  }
+
+  listed
 }
 
 // Joins neighbors into runs, and keeps their order.

@@ -14,10 +14,20 @@ pub type Satellite {
   // The recorder never holds more than it has room for.
   claim @used == @recorder.values().sum(payload => payload.size) and @used <= @capacity
 
+  claim @plan is not some(plan) or plan.has_no_repeats()
+
 // Frames that go back to back from one of a pass's slots on, and the status that goes with them.
 pub data Burst { first_slot: Int, frames: List<Frame>, status: Status }
 
 pub fn Burst.portions(self) -> List<Portion> { @frames.map(frame => frame.portion) }
+
+pub spec fn Burst.copies(self, portion: Portion) -> Int {
+  @frames.count(frame => frame.portion == portion)
+}
+
+pub spec fn Burst.has_no_repeats(self) -> Bool {
+  every portion: Portion { @copies(portion) <= 1 }
+}
 
 pub spec fn Burst.is_true_to(self, logs: [List<Payload>]) -> Bool {
   every frame in @frames {
@@ -71,6 +81,8 @@ pub fn Satellite.record(edit self, file: FileId, payloads: [Payload]) -> Int {
 
 // Takes a command, which may be old or repeated, and returns the portions that it freed.
 pub fn Satellite.obey(edit self, command: Command) -> List<Portion> {
+  proved require command.plan.has_no_repeats()
+
   // A portion is freed if the command has its receipt, and is otherwise left as it was.
   claim every receipt in command.receipts { not @recorder.has(receipt.portion()) }
   claim every portion, payload in old @recorder {
@@ -105,6 +117,8 @@ pub fn Satellite.status(self) -> Status { Status { plan: @plan?.number, overflow
 
 // What it settles on as a pass opens.
 pub fn Satellite.open(self, pass: PassId) -> Burst {
+  claim result.has_no_repeats()
+
   Burst { first_slot: 0, frames: @transmit(pass), status: @status() }
 }
 
@@ -143,6 +157,10 @@ pub fn Satellite.change_over(
     every second in result.1.frames { first.portion != second.portion }
   }
 
+  claim if opening.has_no_repeats() {
+    every portion: Portion { result.0.copies(portion) + result.1.copies(portion) <= 1 }
+  }
+
   begun = mission.slots_begun(pass, now)
   early = Burst { ..opening, frames: opening.frames.first_items(begun) }
   sent = Set.of(early.portions())
@@ -166,7 +184,20 @@ fn Satellite.transmit(self, pass: PassId) -> List<Frame> {
     result.is_empty()
   }
 
+  claim every portion: Portion { result.count(frame => frame.portion == portion) <= 1 }
+
   plan = @plan else return []
-  portions.expand(plan.assignments[pass])
-    .filter_map(portion => Frame(portion, try @recorder.get(portion)))
+  listed = portions.expand(plan.assignments[pass])
+  frames = listed.filter_map(portion => Frame(portion, try @recorder.get(portion)))
+  proof counts_by_portion(frames)
+  prove frames.map(frame => frame.portion) == listed.filter(portion => @recorder.has(portion))
+  prove every portion: Portion { listed.count(each => each == portion) <= 1 }
+  frames
+}
+
+proof fn counts_by_portion(frames: [Frame]) {
+  claim every portion: Portion {
+    frames.count(frame => frame.portion == portion)
+      == frames.map(frame => frame.portion).count(each => each == portion)
+  }
 }

@@ -100,6 +100,8 @@ type World {
 
   claim @satellite.capacity == @mission.recorder_bytes
 
+  claim every next in @agenda.items() { has_no_repeats(next.action) }
+
   // A late command is due in a second in which it can get through.
   claim every next in @agenda.items() {
     is_possible(next.action, next.at, @mission, @network.conditions)
@@ -161,6 +163,14 @@ spec fn is_true_to(action: Action, logs: [List<Payload>]) -> Bool {
   match action {
     :deliver(_, :report(report)) => report.is_true_to(logs)
     :get_through(late) => late.opening.is_true_to(logs)
+    else => true
+  }
+}
+
+spec fn has_no_repeats(action: Action) -> Bool {
+  match action {
+    :send_command(_, command) | :deliver(_, :command(command)) => command.plan.has_no_repeats()
+    :get_through(late) => late.command.plan.has_no_repeats() and late.opening.has_no_repeats()
     else => true
   }
 }
@@ -238,7 +248,7 @@ fn World.new(scenario: Scenario, seed: Int) -> World {
 
 fn World.perform(edit self, action: Action) {
   proved require is_backed_by(action, @planner.archive) and is_true_to(action, @logs)
-  proved require is_possible(action, @now, @mission, @network.conditions)
+  proved require has_no_repeats(action) and is_possible(action, @now, @mission, @network.conditions)
   claim if action is :record(file) { @has_recorded(file) }
   claim every file: FileId { not (old self).has_recorded(file) or @has_recorded(file) }
 
@@ -285,6 +295,7 @@ fn World.send_report(edit self, pass: PassId) {
 fn World.deliver(edit self, pass: PassId, message: Message) {
   proved require is_backed_by(:deliver(pass, message), @planner.archive)
   proved require is_true_to(:deliver(pass, message), @logs)
+  proved require has_no_repeats(:deliver(pass, message))
 
   match message {
     :command(command) => @station_of(pass).hold(command)
@@ -310,6 +321,7 @@ fn World.open(edit self, pass: PassId) {
 // Also returns the portions that the command freed. Returns none if it's left to get through later.
 fn World.send_up(edit self, pass: PassId, held: Command?) -> (Uplink, List<Portion>)? {
   proved require held is not some(command) or command.is_backed_by(@planner.archive)
+  proved require held is not some(command) or command.plan.has_no_repeats()
 
   // The satellite is told nothing, unless the pass has an uplink and the command gets through now.
   claim identical(@satellite, old @satellite)
@@ -336,6 +348,7 @@ fn World.send_up(edit self, pass: PassId, held: Command?) -> (Uplink, List<Porti
 
 fn World.get_through(edit self, late: LateUplink) {
   proved require late.command.is_backed_by(@planner.archive) and late.opening.is_true_to(@logs)
+  proved require late.command.plan.has_no_repeats() and late.opening.has_no_repeats()
 
   (uplink, freed) = @hand_over(late.command)
   if uplink is :overtaken(_, _) {
@@ -348,7 +361,7 @@ fn World.get_through(edit self, late: LateUplink) {
 
 // Gives the satellite a command that has got through. Also returns the portions that it freed.
 fn World.hand_over(edit self, command: Command) -> (Uplink, List<Portion>) {
-  proved require command.is_backed_by(@planner.archive)
+  proved require command.is_backed_by(@planner.archive) and command.plan.has_no_repeats()
 
   claim result.0 is :delivered(_, at) | :overtaken(_, at) and at == @now
 
@@ -367,6 +380,9 @@ fn World.hand_over(edit self, command: Command) -> (Uplink, List<Portion>) {
 // Sends down all of a pass, which has two bursts if its plan changed partway, and otherwise one.
 fn World.fly(edit self, pass: PassId, uplink: Uplink, freed: [Portion], bursts: [Burst]) {
   proved require every burst in bursts { burst.is_true_to(@logs) }
+
+  // No pass sends the same portion twice.
+  proved require every portion: Portion { bursts.sum(burst => burst.copies(portion)) <= 1 }
 
   window = @mission.passes[pass]
   last = bursts.size - 1
@@ -413,6 +429,7 @@ fn World.send_down(edit self, pass: PassId, burst: Burst) -> List<Portion> {
 fn World.send(edit self, pass: PassId, message: Message) {
   proved require is_backed_by(:deliver(pass, message), @planner.archive)
   proved require is_true_to(:deliver(pass, message), @logs)
+  proved require has_no_repeats(:deliver(pass, message))
 
   for at in @network.arrivals(@mission, @mission.passes[pass].station, @now) {
     @schedule(at, :deliver(pass, message))
@@ -423,7 +440,7 @@ fn World.station_of(self, pass: PassId) -> edit Station { @stations[@mission.pas
 
 fn World.schedule(edit self, at: Int, take action: Action) {
   proved require is_backed_by(action, @planner.archive) and is_true_to(action, @logs)
-  proved require is_possible(action, at, @mission, @network.conditions)
+  proved require has_no_repeats(action) and is_possible(action, at, @mission, @network.conditions)
   claim if old action is :record(file) { @will_record(file) }
 
   @agenda.push(Scheduled { at, sequence: @next_sequence, action }, is_sooner)

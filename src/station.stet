@@ -24,6 +24,8 @@ pub type Station {
   claim every pass, waiting in @outbox { is_sound(waiting.report, pass) }
   claim every pass, command in @commands { command.plan.carrier == pass }
 
+  claim every _, command in @commands { command.plan.has_no_repeats() }
+
 spec fn is_sound(report: Report, pass: PassId) -> Bool {
   report.pass == pass and every frame in report.frames { frame.is_intact() }
 }
@@ -41,7 +43,11 @@ pub data Sending { report: Frozen<Report>, repeat_after: Int }
 
 pub fn Station.new(site: Site) -> Station { Station { round_trip: 2 * site.longest_delay() } }
 
-pub fn Station.hold(edit self, command: Command) { @commands[command.plan.carrier] = command }
+pub fn Station.hold(edit self, command: Command) {
+  proved require command.plan.has_no_repeats()
+
+  @commands[command.plan.carrier] = command
+}
 
 // Starts to listen, and returns the command to send up, if it came in time.
 pub fn Station.open(edit self, pass: PassId) -> Command? {
