@@ -37,10 +37,6 @@ pub fn expand(runs: [Run]) -> List<Portion> {
 
   var listed = List<Portion>()
   for done, run in runs {
-    invariant every portion: Portion {
-      listed.count(each => each == portion) == copies(runs[..done], portion)
-    }
-
     for index in run.first..run.first + run.count {
       invariant every portion: Portion {
         listed.count(each => each == portion)

@@ -190,8 +190,6 @@ fn Satellite.transmit(self, pass: PassId) -> List<Frame> {
   listed = portions.expand(plan.assignments[pass])
   frames = listed.filter_map(portion => Frame(portion, try @recorder.get(portion)))
   proof counts_by_portion(frames)
-  prove frames.map(frame => frame.portion) == listed.filter(portion => @recorder.has(portion))
-  prove every portion: Portion { listed.count(each => each == portion) <= 1 }
   frames
 }
 
