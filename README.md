@@ -20,8 +20,8 @@ The exit code is 0 if all data arrived in time, 1 if some is late or missing, 2 
 ## The nodes
 
 - **The planner** (src/planner.stet) archives what the stations report. For each uplink it makes a new plan, nearly as late as the link allows, and sends it with receipts for what's archived. It plans a portion again when a report shows that it was missed, or that its plan never arrived, or when the report is overdue. Priority decides who gets room.
-- **A station** (src/station.stet) sends its command up as a pass opens, drops damaged frames, and repeats its report, which carries the data, until the planner acknowledges it.
-- **The satellite** (src/satellite.stet) follows the newest plan that it has heard, and frees the portions that it has receipts for.
+- **A station** (src/station.stet) tries its command in each second of a pass until it gets through, 900 times at most. It drops damaged frames, and repeats its report, which carries the data, until the planner acknowledges it.
+- **The satellite** (src/satellite.stet) follows the newest plan that it has heard, and frees the portions that it has receipts for. A plan that arrives partway through its pass gets the slots that haven't begun.
 
 They know the schedule but not the faults, and talk only through src/network.stet, which src/simulation.stet drives. Sending a portion again is a *retry* if every earlier try was lost, and a *duplicate* if a station already had it.
 
@@ -47,13 +47,15 @@ The proofs cover every run and call that finishes. That none panics or goes on f
 | Rule | Proved | Only tested |
 |-|-|-|
 | 1. Freeing | In any run, whatever the network does, a portion leaves the recorder only when it's in the planner's archive, and it stays there. A command frees just the portions that it has receipts for. | That each command has all the receipts that the satellite lacks, so that room is freed. |
-| 2. Windows | No plan assigns a pass more than its window can carry. The satellite follows the newest plan that it has heard, and sends just what that assigns to the pass and is aboard. | That the simulation asks it for the right pass. The radio also checks each frame against the window as it runs. |
-| 3. Instructions | Every plan is made in time to reach an uplink at the link's longest delay, and gives no work to a pass before that uplink. In an earlier pass, the planner counts on the newest plan that goes up by then and that it has had no sign of missing. | That each uplink that can be reached gets a plan, and that it's sent on time. |
+| 2. Windows | No plan assigns a pass more than its window can carry. The satellite follows the newest plan that it has heard, and opens a pass with just what that assigns to it and is aboard. | That the simulation asks it for the right pass. The radio also checks each frame against the window as it runs. |
+| 3. Instructions | Every plan is made in time to reach an uplink at the link's longest delay, and gives no work to a pass before that uplink. In an earlier pass, the planner counts on the newest plan that goes up by then and that the satellite has named, or that it has had no sign of missing. | That each uplink that can be reached gets a plan, and that it's sent on time. |
 | 4. The recorder | It never holds more than the scenario's `recorder_bytes`. A new log pushes out nothing, and is cut short only at a portion that doesn't fit. | |
 | 5. Assembled files | In any run, every archived portion has the bytes that were recorded, so a file that's called complete assembles to the original. This is for the simulated weather, which changes one byte of a frame. A CRC-32 can miss worse damage. | Reading the logs, cutting them into the right number of portions, and saving the files. |
 | 6. No silent loss | After any run, each recorded portion is archived, aboard or noted as lost to a full recorder. The tally gives each one its true fate, and each file the time of its last arrival. | Printing the tally, and the exit code. |
 | 7. Planning again | Each plan has every portion that's needed exactly once, unless all the passes that could carry it are full, and it has no other. A portion is needed unless it's archived, reported lost, or expected from an earlier pass whose report is neither in nor overdue. The planner takes in all of each new report, and forgets no loss. | That whatever a station catches reaches the planner in the end. |
+| 8. Commands | Apart from recording, the satellite changes only in one of an uplink's first 900 seconds, and never in one in which a fault stops all of that station's radio traffic. The tries never go past a second that's free of faults. The satellite is left as it was when a pass opens and its command is spoiled or still to get through. | The luck of each try in partial weather, that a late command acts in the very second that was drawn, and the order of events within that second. |
+| 9. A change of plan | In any run, no pass sends the same portion twice. When a pass changes plan, the slots that have begun stay as they were, and the rest get as much of the new list as fits in the window, without what's already sent or isn't aboard. | That the simulation changes the right pass, and only for the newest plan, and which status the station hears. The radio also checks each frame against the window as it runs. |
 
 It's also proved that no file is assigned to a pass that opens before it's recorded, and that files are ranked by priority, then by the earliest deadline that can be met, and then as they're listed. That the slots go by that rank, that no sharing would serve it better, and that no file waits needlessly beyond a pass with room, is only tested.
 
-So are the network's delays and losses, reading scenarios, the counts of retries and duplicates, and the timeline, though it's proved that an uplink counts as delivered only if the satellite then follows its plan. The tests use examples, and generated runs with lost, late and repeated messages, in which a slow model (src/audit.tests) judges every plan.
+So are the network's delays and losses, reading scenarios, the counts of retries and duplicates, and the timeline, though it's proved that an uplink counts as delivered only if the satellite then follows its plan. The tests use examples, and generated runs with lost, late and repeated messages, in which a slow model (src/audit.tests) judges every plan, and another (src/replay.tests) plays each pass second by second.
