@@ -53,7 +53,7 @@ The proofs cover every run and call that finishes. That none panics or goes on f
 | 5. Assembled files | In any run, every archived portion has the bytes that were recorded, so a file that's called complete assembles to the original. This is for the simulated weather, which changes one byte of a frame. A CRC-32 can miss worse damage. | Reading the logs, cutting them into the right number of portions, and saving the files. |
 | 6. No silent loss | After any run, each recorded portion is archived, aboard or noted as lost to a full recorder. The tally gives each one its true fate, and each file the time of its last arrival. | Printing the tally, and the exit code. |
 | 7. Planning again | Each plan has every portion that's needed exactly once, unless all the passes that could carry it are full, and it has no other. A portion is needed unless it's archived, reported lost, or expected from an earlier pass whose report is neither in nor overdue. The planner takes in all of each new report, and forgets no loss. | That whatever a station catches reaches the planner in the end. |
-| 8. Commands | Apart from recording, the satellite changes only in one of an uplink's first 900 seconds, and never in one in which a fault stops all of that station's radio traffic. The tries never go past a second that's free of faults. The satellite is left as it was when a pass opens and its command is spoiled or still to get through. | The luck of each try in partial weather, that a late command acts in the very second that was drawn, and the order of events within that second. |
+| 8. Commands | Apart from recording, the satellite changes only in one of an uplink's first 900 seconds, and never in one in which a fault stops all of that station's radio traffic. The tries never go past a second that's free of faults. | That a station makes all of its tries, that each has its own luck in partial weather, that a command acts just when its luck holds, and the order of events within that second. |
 | 9. A change of plan | In any run, no pass sends the same portion twice. When a pass changes plan, the slots that have begun stay as they were, and the rest get as much of the new list as fits in the window, without what's already sent or isn't aboard. | That the simulation changes the right pass, and only for the newest plan, and which status the station hears. The radio also checks each frame against the window as it runs. |
 
 It's also proved that no file is assigned to a pass that opens before it's recorded, and that files are ranked by priority, then by the earliest deadline that can be met, and then as they're listed. That the slots go by that rank, that no sharing would serve it better, and that no file waits needlessly beyond a pass with room, is only tested.
