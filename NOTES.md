@@ -1,7 +1,7 @@
 # Notes
 
 ## Open questions
-- **When does a station hear the status that a late plan settles?** Taken as: with any frame of the remaining slots, or in the pass's last second. It isn't sent by itself in the second that the command gets through, and a frame that's under way then has the old status. So a report may name the old plan although the new one is aboard, and the planner then takes the new one as missed until another report names it.
+- **Was an order in force, if a newer plan replaced it in the very second that it arrived?** Taken as: yes, from that second, since its command acted. No log can have been recorded under it.
 
 ## Rules that must always hold
 1. The satellite frees a portion only after learning that it's safely stored on the ground.
@@ -9,15 +9,20 @@
 3. A plan never depends on instructions that have no scheduled chance to arrive first.
 4. The recorder never holds more than it has room for.
 5. A file that's called complete is, byte for byte, the one that was recorded.
-6. No data goes missing silently: each portion is reported as in time, late, still aboard or lost to a full recorder.
+6. No data goes missing silently: each portion is reported as in time, late, still aboard, turned away or lost to a full recorder, whichever is its one true fate.
 7. A portion that's known to be unreceived is planned again, in the next plan that has room for it.
 8. A command has no effect on the satellite before the second that it gets through, and none if it never does.
 9. No pass sends more than its window can carry, or the same portion twice, even when its plan changes partway.
+10. A log never takes room that's being kept for a higher priority, and is never cut shorter than that and the recorder's size require.
+11. An order has no effect before a command that carries it gets through, and an older command never undoes it.
 
 ## Other rules
 - A portion is safely stored once it's in the planner's archive. A station's own copy doesn't count. Deadlines are measured at the archive too.
-- A full recorder pushes nothing out. A new log keeps as many of its first portions as fit, and the rest is lost, whatever its priority.
-- The planner doesn't foresee a full recorder. It plans every log until a report says that it was lost.
+- A reserve keeps room for logs of exactly its priority. Its unused part is its bytes less what those logs hold aboard, archived or not, and never below zero.
+- Neither a full recorder nor a reserve pushes anything out. A new log keeps as many of its first portions as fit while leaving free the unused parts of all the reserves for higher priorities. Any more that it would have kept by ignoring reserves just then are turned away, and the rest are lost to a full recorder.
+- The planner foresees neither a full recorder nor what's turned away. It plans every log until a status says that it wasn't kept.
+- Each plan carries every priority's latest reserve as of the second that it's made, counting that second's orders. The satellite keeps to the reserves of the newest plan that it has heard, and until it hears one, to those with no `ordered_at`. An order at second 0 needs a command like any other.
+- The timeline compares plans only by their passes, so one that's "as plan 1" may carry other reserves.
 - A plan assigns no portion twice, so what's spoiled after the last plan is made stays aboard.
 - About a month is long enough for a mission.
 - Windows may overlap, each at its own rate. What a pass sends, and the status in it, is settled as it opens, and another pass's command doesn't change it.
@@ -25,7 +30,7 @@
 - Frames have one size, so a file's short last portion takes a whole slot of a pass. On the recorder it takes only its own bytes.
 - Within a priority, the earliest deadline that can be met goes first, and then the file that's listed first. A pass counts as meeting a deadline if its report would, at the link's longest delay.
 - No portion is planned beyond a pass that has room for it, unless only the later pass meets its deadline. Passes are filled in the order that they open, however slow their links are.
-- Logs of the same second are recorded in the order that they're listed, and before an uplink in that second frees any room.
+- Logs of the same second are recorded in the order that they're listed, and before an uplink in that second frees any room or changes any reserve.
 - A file can go in a pass only if it's recorded by the time that the pass opens.
 - The satellite starts with no plan, and sends nothing until one arrives. An uplink that opens before a message sent at time 0 is sure to reach its station gets no plan.
 - A command is sent to its station 30, 15 and 0 seconds before the last moment that's sure to be in time. It governs the pass that takes it up, too.
@@ -33,7 +38,8 @@
 - A station that holds a command as its pass opens tries it once in each second of the pass, until it gets through, for 900 tries at most. Each try meets the faults of its own second, with its own luck in partial weather. A command that reaches the station after the pass opens isn't used.
 - A command acts in the second that it gets through. One that's late acts before any pass opens in that second, and several act in the order of their passes.
 - If a late plan is the newest that the satellite has heard, the slots of its pass that begin before that second carry what they would have without it. The rest carry the new plan's list for the pass, from its top, leaving out what isn't aboard and what the pass has already sent. What doesn't fit isn't sent or listed as missed, and is planned again.
-- Such a plan settles the status afresh. A report carries the last status that its station heard.
+- Such a plan settles the status afresh. The fresh status goes down with each frame of the remaining slots and in the pass's last second, and not by itself as the command gets through.
+- A report carries the last status that its station heard. So it may name the old plan although the new one is aboard, and the planner then takes the new one as missed until another report names it.
 - A pass has one entry in the timeline, at the time that it opens. It names the plan that the pass ended on, covers all that the pass freed, sent, caught and missed, and gives the time of a command that got through after the first second.
 - Once a report has named a plan as aboard, the planner never takes it as missed, even if a status from before it got through comes in later.
 - A report is overdue once its pass's end plus the link's longest delay has gone by.
