@@ -1,4 +1,6 @@
-// What every node knows before the run: the logs, the stations and the schedule of passes.
+// What every node knows before the run: the logs, the stations and the schedule of passes. The
+// reserves are here too, though the planner acts on an order only from its second.
+import ./reserves { Reserve }
 
 // These bounds keep a window's length times its rate inside an Int.
 pub type Seconds = Int where 0 <= it <= 4_000_000_000
@@ -35,7 +37,8 @@ pub data Mission {
   recorder_bytes: ByteCount,
   files: List<LogFile>,
   sites: List<Site>,
-  passes: List<Pass>,  // In the order that they open.
+  passes: List<Pass>,            // In the order that they open.
+  reserves: List<Reserve> = [],  // As they're listed.
 }
   where every pass in passes { 0 <= pass.station < sites.size }
     and every i in 1..passes.size { passes[i - 1].start <= passes[i].start }

@@ -3,6 +3,7 @@ import json { Json }
 import ./mission { ByteCount, LogFile, Mission, Pass, PortionBytes, Rate, Seconds, Site }
 import ./network { Conditions, Fault, LinkLoss, Percent, Trouble }
 import ./portions { Payload }
+import ./reserves { Reserve }
 
 pub data Scenario {
   mission: Mission,
@@ -21,6 +22,7 @@ data Document {
   stations: List<StationEntry>,
   passes: List<PassEntry>,
   faults: List<FaultEntry> = [],
+  reserves: List<Reserve> = [],
 }
 
 Document is Json
@@ -66,6 +68,7 @@ pub fn parse<E>(source: [u8], read_log: fn(Str) -> List<u8> fails E) -> Scenario
   station_ids = positions(document.stations.map(station => station.name), "stations")
   passes = document.ordered_passes(station_ids)
   conditions = document.conditions(station_ids)
+  document.check_reserves()
   sites = document.stations.map(entry => Site {
     name: entry.name,
     delay: entry.delay,
@@ -93,7 +96,14 @@ pub fn parse<E>(source: [u8], read_log: fn(Str) -> List<u8> fails E) -> Scenario
   }
 
   Scenario {
-    mission: Mission { portion_bytes, recorder_bytes, files, sites, passes },
+    mission: Mission {
+      portion_bytes,
+      recorder_bytes,
+      files,
+      sites,
+      passes,
+      reserves: document.reserves,
+    },
     conditions,
     logs,
   }
@@ -124,6 +134,22 @@ fn Document.conditions(self, station_ids: Map<Text, Int>) -> List<Conditions> {
   }
 
   conditions
+}
+
+fn Document.check_reserves(self) {
+  if reserves.first_repeat(@reserves) is some(reserve) {
+    fail Invalid { message: "priority {reserve.priority} has two reserves at {time_of(reserve)}" }
+  }
+
+  if reserves.first_excess(@reserves, @recorder_bytes) is some(reserve) {
+    fail Invalid {
+      message: "the reserves at {time_of(reserve)} add up to more than recorder_bytes",
+    }
+  }
+}
+
+fn time_of(reserve: Reserve) -> Text {
+  if reserve.ordered_at is some(at) { "{at}s" } else { "the start" }
 }
 
 fn FaultEntry.trouble(self) -> Trouble {

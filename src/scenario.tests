@@ -1,6 +1,8 @@
 const valid = `
   {
     "portion_bytes": 4, "recorder_bytes": 100,
+    "reserves": [{"priority": 2, "bytes": 75, "ordered_at": 30}, {"priority": -1, "bytes": 100},
+      {"priority": -1, "bytes": 25, "ordered_at": 30}],
     "files": [{"name": "a", "bytes": 5, "priority": 2, "recorded_at": 3, "deadline": 90},
       {"name": "b"}],
     "stations": [{"name": "north"},
@@ -34,6 +36,11 @@ test "every field is read, and passes are put in order" {
         Pass { station: 0, start: 10, end: 20, bytes_per_second: 3 },
         Pass { station: 1, start: 50, end: 70, bytes_per_second: 2, has_uplink: true },
         Pass { station: 0, start: 50, end: 60, bytes_per_second: 1 },
+      ],
+      reserves: [
+        Reserve { priority: 2, bytes: 75, ordered_at: 30 },
+        Reserve { priority: -1, bytes: 100 },
+        Reserve { priority: -1, bytes: 25, ordered_at: 30 },
       ],
     },
     conditions: [
@@ -76,6 +83,28 @@ test "mistakes are named" {
   expect complaint(`"loss_percent": 9`, `"loss_percent": 100`)
     == `"stations[1].loss_percent": must be 0 to 99`
   expect complaint("uplink", "uplnk").contains("uplnk")
+}
+
+test "reserves that clash, or don't fit, are refused" {
+  order = `25, "ordered_at": 30`
+  expect complaint(order, "25") == "priority -1 has two reserves at the start"
+  expect complaint(`-1, "bytes": 25`, `2, "bytes": 25`) == "priority 2 has two reserves at 30s"
+  expect complaint(order, `25, "ordered_at": 0`) == "accepted"
+  expect complaint(order, each(`26, "ordered_at": 30`, `25, "ordered_at": 31`))
+    == "the reserves at 30s add up to more than recorder_bytes"
+  expect complaint(`"bytes": 100`, `"bytes": 101`)
+    == "the reserves at the start add up to more than recorder_bytes"
+}
+
+test "a reserve needs a priority, and a size and a time within the usual limits" {
+  wrong = each(
+    `"bytes": 75`,
+    `"priority": 2`,
+    `"priority": 2, "bytes": -1`,
+    `"priority": 2, "bytes": 75, "ordered_at": -1`,
+    `"priority": 2, "bytes": 75, "ordered_at": 4000000001`,
+  )
+  expect complaint(`"priority": 2, "bytes": 75, "ordered_at": 30`, wrong).contains("reserves[0]")
 }
 
 test "a damaged scenario is read or refused, with no panic" (position: u16, new_byte: u8?) {
