@@ -9,7 +9,9 @@ test "a complete file is the recorded one, and a partial one has zeros in its ga
       assembled = assemble(scenario.mission, outcome.archive, file.file)
       if file.is_complete() { expect assembled == expected }
       for index, fate in file.fates {
-        if fate is :aboard | :overflowed { expected[index].edit_value(bytes => bytes.fill(0)) }
+        if fate is :aboard | :turned_away | :lost {
+          expected[index].edit_value(bytes => bytes.fill(0))
+        }
       }
 
       expect assembled == expected

@@ -28,7 +28,7 @@ pub spec fn Command.is_backed_by(self, archive: Archive) -> Bool {
 // The satellite's account of itself during a pass.
 pub data Status {
   plan: Int?,                  // The number of the plan that it's following.
-  overflowed: List<Run> = [],  // All that its recorder has had no room for.
+  overflowed: List<Run> = [],  // All that its recorder has lost or turned away.
 }
 
 pub data Frame { portion: Portion, payload: Payload, checksum: u32 }

@@ -3,13 +3,18 @@
 import ./messages { Command, Frame, Plan, Status }
 import ./mission { ByteCount, FileId, Mission, Pass, PassId }
 import ./portions { Payload, Portion, Run }
+import ./reserves { Reserve }
 
 pub type Satellite {
   pub readonly capacity: ByteCount,
+  pub readonly priorities: List<Int>,    // By file.
+  pub readonly reserves: List<Reserve>,  // Those that are in force.
   pub readonly recorder: Map<Portion, Payload> = Map(),
   pub readonly used: Int = 0,
+  held: Map<Int, Int> = Map(),  // The bytes that are used, by priority.
   plan: Frozen<Plan>? = none,
-  pub readonly overflowed: List<Run> = [],
+  pub readonly overflowed: List<Run> = [],   // The end of each log that was cut short.
+  pub readonly turned_away: List<Run> = [],  // The parts of those that only a reserve kept out.
 }
   // The recorder never holds more than it has room for.
   claim @used == @recorder.values().sum(payload => payload.size) and @used <= @capacity
@@ -35,48 +40,90 @@ pub spec fn Burst.is_true_to(self, logs: [List<Payload>]) -> Bool {
   }
 }
 
-pub fn Satellite.new(capacity: ByteCount) -> Satellite { Satellite { capacity } }
+// How many of a new log's first portions were kept, and how many more would have been but for the
+// reserves.
+pub data Intake { kept: Size, turned_away: Size }
 
-// Stores a new log until a portion doesn't fit, and returns how many portions it kept.
-pub fn Satellite.record(edit self, file: FileId, payloads: [Payload]) -> Int {
+pub fn Satellite.new(mission: Mission) -> Satellite {
+  Satellite {
+    capacity: mission.recorder_bytes,
+    priorities: mission.files.map(log => log.priority),
+    reserves: reserves.latest(mission.reserves, reserves.at_start),
+  }
+}
+
+// The bytes that one priority's logs hold aboard.
+pub fn Satellite.held_by(self, priority: Int) -> Int { @held.get(priority) else 0 }
+
+// The room that's being kept for priorities above this one.
+fn Satellite.kept_above(self, priority: Int) -> Int {
+  @reserves.sum(reserve => {
+    if reserve.priority > priority { max(reserve.bytes - @held_by(reserve.priority), 0) } else { 0 }
+  })
+}
+
+// Stores a new log until a portion doesn't fit, or would take room from a higher priority.
+pub fn Satellite.record(edit self, file: FileId, payloads: [Payload]) -> Intake {
   // A new log never pushes out an old one.
   claim every portion, payload in old @recorder { @recorder.get(portion) == payload }
 
   // It's kept as far as there's room.
-  claim 0 <= result <= payloads.size
-  claim every index in 0..result {
+  claim result.kept + result.turned_away <= payloads.size
+  claim every index in 0..result.kept {
     @recorder.get(Portion { file, index }) == payloads.get(index)
   }
 
-  claim if payloads.get(result) is some(refused) { @used + refused.size > @capacity }
+  claim if payloads.get(result.kept) is some(refused) {
+    @used + refused.size + @kept_above(@priorities[file]) > @capacity
+  }
 
-  // Nothing else is added, and the rest of the log is noted as lost.
+  // Nothing else is added, and the rest of the log is noted.
   claim every portion, _ in @recorder {
-    (old @recorder).has(portion) or (portion.file == file and 0 <= portion.index < result)
+    (old @recorder).has(portion) or (portion.file == file and 0 <= portion.index < result.kept)
   }
 
   claim @overflowed
-    == if result == payloads.size {
+    == if result.kept == payloads.size {
       old @overflowed
     } else {
-      old @overflowed + [Run { file, first: result, count: payloads.size - result }]
+      old @overflowed + [Run { file, first: result.kept, count: payloads.size - result.kept }]
     }
 
   claim @plan == old @plan and @capacity == old @capacity
 
-  for index, payload in payloads {
-    if payload.size > @capacity - @used {
-      @overflowed.push(Run { file, first: index, count: payloads.size - index })
-      return index
-    }
+  free = @capacity - @used
+  kept = count_fitting(payloads, free - @kept_above(@priorities[file]))
+  turned_away = count_fitting(payloads, free) - kept
+  for index in 0..kept { @store(Portion { file, index }, payloads[index]) }
+  if kept < payloads.size {
+    @overflowed.push(Run { file, first: kept, count: payloads.size - kept })
+  }
 
-    portion = Portion { file, index }
-    if @recorder.has(portion) { panic("a log is recorded only once") }
-    @recorder[portion] = payload
-    @used += payload.size
+  if turned_away > 0 {
+    @turned_away.push(Run { file, first: kept, count: turned_away })
+  }
+
+  Intake { kept, turned_away }
+}
+
+// How many of a log's first portions fit in this room, which may be less than nothing.
+fn count_fitting(payloads: [Payload], room: Int) -> Size {
+  var left = room
+  for index, payload in payloads {
+    if payload.size > left { return index }
+    left -= payload.size
   }
 
   payloads.size
+}
+
+fn Satellite.store(edit self, portion: Portion, payload: Payload) {
+  proved require @used + payload.size <= @capacity
+
+  if @recorder.has(portion) { panic("a log is recorded only once") }
+  @recorder[portion] = payload
+  @used += payload.size
+  @held.get_or_insert(@priorities[portion.file], 0) += payload.size
 }
 
 // Takes a command, which may be old or repeated, and returns the portions that it freed.
@@ -107,6 +154,7 @@ pub fn Satellite.obey(edit self, command: Command) -> List<Portion> {
   for receipt in command.receipts {
     payload = @recorder.swap_remove(receipt.portion()) else continue
     @used -= payload.size
+    @held[@priorities[receipt.portion().file]] -= payload.size
     freed.push(receipt.portion())
   }
 

@@ -1,5 +1,5 @@
 import ./archive { Archive }
-import ./mission { Pass }
+import ./mission { LogFile, Pass }
 import ./samples { log_of, mission_of, run, uplink }
 
 // A command for a mission with one pass.
@@ -10,9 +10,21 @@ fn command(number: Int, send: [Run], stored: [Run] = []) -> Command {
   Command { plan: Frozen.of(plan), receipts: archive.receipts }
 }
 
+// File n has priority n.
+fn satellite_with(recorder_bytes: Int, listed: [Reserve] = []) -> Satellite {
+  files = List.filled_by(4, priority => LogFile { ..log_of(10), priority })
+  Satellite(Mission { ..mission_of(files, []), recorder_bytes, reserves: listed })
+}
+
+// Returns how many portions were kept, and how many were turned away.
+fn Satellite.offer(edit self, file: FileId, bytes: Int) -> (Int, Int) {
+  intake = @record(file, portions.zeros(bytes, 10))
+  (intake.kept, intake.turned_away)
+}
+
 fn holding_three_portions() -> Satellite {
-  var satellite = Satellite(35)
-  expect satellite.record(0, portions.zeros(25, 10)) == 3
+  var satellite = satellite_with(35)
+  expect satellite.offer(0, 25) == (3, 0)
   satellite
 }
 
@@ -44,16 +56,49 @@ test "an old command's receipts count, but its plan doesn't" {
 
 test "a full recorder loses the end of the new log, and says so" {
   var satellite = holding_three_portions()
-  expect satellite.record(1, portions.zeros(30, 10)) == 1
+  expect satellite.offer(1, 30) == (1, 0)
   expect satellite.used == 35
   expect satellite.status().overflowed == [run(1, 1, 2)]
+}
+
+test "a log leaves free the reserves of all higher priorities, and no others" {
+  (file, expected) = each((0, (5, 5)), (1, (7, 3)), (2, (10, 0)), (3, (10, 0)))
+  listed = [Reserve { priority: 1, bytes: 20 }, Reserve { priority: 2, bytes: 30 }]
+  var satellite = satellite_with(100, listed)
+  expect satellite.offer(file, 120) == expected
+  expect satellite.status().overflowed == [run(file, expected.0, 12 - expected.0)]
+}
+
+test "only its own priority uses a reserve, and using more than all of it makes no room" {
+  listed = [Reserve { priority: 1, bytes: 20 }, Reserve { priority: 2, bytes: 10 }]
+  var satellite = satellite_with(100, listed)
+  expect satellite.offer(2, 40) == (4, 0)
+  expect satellite.offer(0, 100) == (4, 2)
+}
+
+test "room that's freed goes back to its reserve" {
+  var satellite = satellite_with(50, [Reserve { priority: 1, bytes: 30 }])
+  expect satellite.offer(1, 25) == (3, 0) and satellite.kept_above(0) == 5
+  _ = satellite.obey(command(1, [], stored: [run(1, 1, 2)]))
+  expect satellite.kept_above(0) == 20
+}
+
+test "a short last portion isn't kept, or turned away, after one that didn't fit" {
+  var satellite = satellite_with(25, [Reserve { priority: 1, bytes: 10 }])
+  expect satellite.offer(0, 31) == (1, 1)
+}
+
+test "when less is free than is being kept, only what would have fitted is turned away" {
+  var satellite = satellite_with(50, [Reserve { priority: 1, bytes: 40 }])
+  expect satellite.offer(2, 30) == (3, 0)
+  expect satellite.offer(0, 50) == (0, 2)
 }
 
 // A pass whose five slots begin at 100, 102 and so on opens with one list, and then takes a
 // command.
 fn changed_over(first_list: [Run], late: Command, now: Int) -> (Burst, Burst) {
   mission = mission_of([log_of(10)], [Pass { ..uplink(100), bytes_per_second: 5 }])
-  var satellite = Satellite(100)
+  var satellite = satellite_with(100)
   _ = satellite.record(0, portions.zeros(100, 10))
   _ = satellite.obey(command(1, first_list))
   opening = satellite.open(0)

@@ -6,7 +6,7 @@ import ./mission { FileId, Mission, PassId }
 import ./network { Conditions, Network }
 import ./planner { Planner }
 import ./portions { Payload, Portion, Run }
-import ./satellite { Burst, Satellite }
+import ./satellite { Burst, Intake, Satellite }
 import ./scenario { Scenario }
 import ./station { Station }
 
@@ -33,7 +33,7 @@ pub data Contact {
 pub fn Contact.sent(self) -> List<Run> { @stretches.flat_map(stretch => stretch.runs) }
 
 pub type Event =
-  | recorded(file: FileId, kept: Int)
+  | recorded(file: FileId, Intake)
   | planned(plan: Frozen<Plan>, overdue: List<PassId>)
   | contact(Contact)
   | reported(pass: PassId, stored: List<Run>)
@@ -129,7 +129,7 @@ type World {
     every file: FileId { not (old self).will_record(file) or @will_record(file) }
   }
 
-// Each of a log's portions is in the archive, still aboard, or noted as lost to a full recorder.
+// Each of a log's portions is in the archive, still aboard, or noted as not kept.
 pub spec fn is_accounted_for(
   file: FileId,
   count: Int,
@@ -232,7 +232,7 @@ fn World.new(scenario: Scenario, seed: Int) -> World {
     logs: scenario.logs,
     planner: Planner(mission),
     stations: mission.sites.map(site => Station(site)),
-    satellite: Satellite(mission.recorder_bytes),
+    satellite: Satellite(mission),
     network: Network(scenario.conditions, seed),
   }
 
@@ -263,8 +263,8 @@ fn World.perform(edit self, action: Action) {
 
   match action {
     :record(file) => {
-      kept = @satellite.record(file, @logs[file])
-      @note(:recorded(file, kept))
+      intake = @satellite.record(file, @logs[file])
+      @note(:recorded(file, intake))
     }
     :revise(pass) => @revise(pass)
     :send_command(pass, command) => @send(pass, :command(command))

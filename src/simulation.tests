@@ -124,8 +124,8 @@ test "each recorded portion is always aboard or archived, with its own bytes" {
     var aboard = Set<Portion>(), archived = Set<Portion>()
     for entry in outcome.in_order_of_effect() {
       match entry.event {
-        :recorded(file, kept) =>
-          aboard.extend(portions.expand([Run { file, first: 0, count: kept }]))
+        :recorded(file, intake) =>
+          aboard.extend(portions.expand([Run { file, first: 0, count: intake.kept }]))
         :reported(_, stored) => archived.extend(portions.expand(stored))
         :contact(contact) => for portion in portions.expand(contact.freed) {
           expect archived.has(portion) and scenario.mission.passes[contact.pass].has_uplink

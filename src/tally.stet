@@ -8,7 +8,8 @@ pub table Fate | description: Str {
   in_time      | "in time"
   late         | "late"
   aboard       | "still aboard"
-  overflowed   | "lost to a full recorder"
+  turned_away  | "turned away"
+  lost         | "lost to a full recorder"
 }
 
 pub data FileTally {
@@ -18,7 +19,7 @@ pub data FileTally {
 }
 
 pub fn FileTally.is_complete(self) -> Bool {
-  claim result == not (@fates.has(:aboard) or @fates.has(:overflowed))
+  claim result == not (@fates.has(:aboard) or @fates.has(:turned_away) or @fates.has(:lost))
 
   @fates.all(fate => fate is :in_time | :late)
 }
@@ -42,13 +43,18 @@ pub fn FileTally.runs(self, fate: Fate) -> List<Run> {
 spec fn is_borne_out(log: LogFile, outcome: Outcome, portion: Portion, fate: Fate) -> Bool {
   stored = outcome.archive.portions.get(portion)
   is_aboard = outcome.satellite.recorder.has(portion)
+  is_turned_away = portions.covers(outcome.satellite.turned_away, portion)
   match fate {
     :in_time => stored is some(kept) and (log.deadline is not some(due) or kept.at <= due)
     :late => stored is some(kept) and log.deadline is some(due) and kept.at > due
     :aboard => stored is none and is_aboard
-    :overflowed => stored is none and not is_aboard and any lost in outcome.satellite.overflowed {
-      lost.file == portion.file and lost.first <= portion.index
-    }
+    :turned_away => stored is none and not is_aboard and is_turned_away
+    :lost => stored is none
+      and not is_aboard
+      and not is_turned_away
+      and any lost in outcome.satellite.overflowed {
+        lost.file == portion.file and lost.first <= portion.index
+      }
   }
 }
 
@@ -84,6 +90,7 @@ fn tally_file(mission: Mission, outcome: Outcome, file: FileId) -> FileTally {
   claim result.file == file and is_true(result, mission, outcome)
 
   overflow = outcome.satellite.overflowed.first_where(run => run.file == file)
+  turned_away = outcome.satellite.turned_away.filter(run => run.file == file)
   var tally = FileTally { file, fates: [], last_stored_at: none }
   for index in 0..mission.portion_count(file) {
     invariant tally.file == file and tally.fates.size == index
@@ -94,8 +101,10 @@ fn tally_file(mission: Mission, outcome: Outcome, file: FileId) -> FileTally {
       tally.last_stored_at = max(tally.last_stored_at else stored.at, stored.at)
     } else if outcome.satellite.recorder.has(portion) {
       tally.fates.push(:aboard)
+    } else if turned_away.any(run => run.first <= index < run.first + run.count) {
+      tally.fates.push(:turned_away)
     } else if overflow is some(lost) and index >= lost.first {
-      tally.fates.push(:overflowed)
+      tally.fates.push(:lost)
     } else {
       panic("a portion is freed only once it's in the archive")
     }

@@ -1,5 +1,6 @@
 import ./mission { Pass }
 import ./network { Conditions, Fault }
+import ./reserves { Reserve }
 import ./samples { downlink, log_of, mission_of, patchy_scenario, random_scenario, run, uplink }
 import ./scenario { Scenario }
 
@@ -9,12 +10,17 @@ fn outcome_of(mission: Mission, faults: [Fault] = []) -> Outcome {
 }
 
 test "one file can meet every fate" {
-  logs = [LogFile { ..log_of(6), deadline: 115 }]
-  mission = Mission { ..mission_of(logs, [uplink(100), downlink(200)]), recorder_bytes: 50 }
+  logs = [LogFile { ..log_of(7), deadline: 115 }]
+  mission = Mission {
+    ..mission_of(logs, [uplink(100), downlink(200)]),
+    recorder_bytes: 60,
+    reserves: [Reserve { priority: 1, bytes: 10 }],
+  }
+
   expect files(mission, outcome_of(mission)) == [
     FileTally {
       file: 0,
-      fates: [:in_time, :in_time, :late, :late, :aboard, :overflowed],
+      fates: [:in_time, :in_time, :late, :late, :aboard, :turned_away, :lost],
       last_stored_at: 215,
     },
   ]
@@ -51,9 +57,13 @@ test "a portion is called in time or late by when its report came" {
   for seed in 0..500 {
     scenario = random_scenario(seed)
     outcome = simulation.run(scenario, seed)
-    var expected = scenario.logs.map(log => List.filled(log.size, Fate.overflowed))
+    var expected = scenario.logs.map(log => List.filled(log.size, Fate.lost))
     for entry in outcome.journal {
-      if entry.event is :recorded(file, kept) { expected[file][..kept].fill(:aboard) }
+      if entry.event is :recorded(file, intake) {
+        expected[file][..intake.kept].fill(:aboard)
+        expected[file][intake.kept..intake.kept + intake.turned_away].fill(:turned_away)
+      }
+
       :reported(_, stored) = entry.event else continue
       for portion in portions.expand(stored) {
         is_late =

@@ -1,7 +1,8 @@
 // Tells the story of a run: each log, plan, pass and report, in order.
 import ./messages { Plan }
 import ./mission { FileId, Mission, PassId }
-import ./portions
+import ./portions { Run }
+import ./satellite { Intake }
 import ./simulation { Contact, Entry }
 import ./wording { pass_name, portion_count, portion_list }
 
@@ -11,7 +12,7 @@ pub fn lines(mission: Mission, journal: [Entry]) -> List<Text> {
   var output = List<Text>(), previous: Frozen<Plan>? = none
   for entry in journal {
     paragraph: List<Text> = match entry.event {
-      :recorded(file, kept) => [recording_line(mission, file, kept)]
+      :recorded(file, intake) => recording_lines(mission, file, intake)
       :planned(plan, overdue) => plan_lines(mission, plan, replace(edit previous, plan), overdue)
       :contact(contact) => contact_lines(mission, contact)
       :reported(pass, stored) => [
@@ -26,10 +27,14 @@ pub fn lines(mission: Mission, journal: [Entry]) -> List<Text> {
   output
 }
 
-fn recording_line(mission: Mission, file: FileId, kept: Int) -> Text {
+fn recording_lines(mission: Mission, file: FileId, intake: Intake) -> List<Text> {
+  Intake { kept, turned_away } = intake
   count = mission.portion_count(file)
   overflow = if kept < count { ", but the recorder has room for only {kept}" } else { "" }
-  "{mission.files[file].name} is recorded: {portion_count(count)}{overflow}"
+  heading = "{mission.files[file].name} is recorded: {portion_count(count)}{overflow}"
+  if turned_away == 0 { return [heading] }
+  refused = Run { file, first: kept, count: turned_away }
+  [heading, "turned away: {portion_list(mission, [refused])}"]
 }
 
 // Shows only the passes in which a plan differs from the one before.
