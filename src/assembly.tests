@@ -1,8 +1,9 @@
-import ./samples { random_scenario }
+import ./samples { Kind }
 
 test "a complete file is the recorded one, and a partial one has zeros in its gaps" {
+  kind = each(Kind.random, Kind.reserved)
   for seed in 0..500 {
-    scenario = random_scenario(seed)
+    scenario = kind.scenario(seed)
     outcome = simulation.run(scenario, seed)
     for file in tally.files(scenario.mission, outcome) {
       var expected = copy scenario.logs[file.file]

@@ -3,6 +3,7 @@
 import ./messages { Plan, Report }
 import ./mission { FileId, Mission, PassId }
 import ./portions { Portion, Run }
+import ./reserves { Reserve }
 
 // The plans that the planner has made, and the reports that have reached it.
 pub data Audit { mission: Mission, plans: List<Plan> = [], reports: List<Report> = [] }
@@ -12,6 +13,8 @@ pub fn Audit.check(edit self, plan: Plan) {
   expect plan.number == @plans.size + 1
   expect @mission.passes[plan.carrier].has_uplink
   expect plan.made_at + @slowest(plan.carrier) <= @mission.passes[plan.carrier].start
+  expect Set.of(plan.reserves) == Set.of(@latest_reserves(plan.made_at))
+  expect Set.of(plan.reserves).size == plan.reserves.size
 
   var left_out = @needed(plan.carrier, plan.made_at)
   for pass, runs in plan.assignments {
@@ -33,6 +36,18 @@ pub fn Audit.check(edit self, plan: Plan) {
   }
 
   @plans.push(plan)
+}
+
+fn Audit.latest_reserves(self, now: Int) -> List<Reserve> {
+  first = @mission.reserves.filter(reserve => reserve.ordered_at is none)
+  orders = @mission.reserves.filter(reserve => reserve.ordered_at is some(at) and at <= now)
+  var latest = List<Reserve>()
+  for reserve in first + orders.sorted_by(order => order.ordered_at else 0) {
+    latest.retain(earlier => earlier.priority != reserve.priority)
+    latest.push(reserve)
+  }
+
+  latest
 }
 
 // The portions that aren't stored, lost, or still expected from a pass before the carrier.

@@ -3,12 +3,14 @@ import crc
 import ./archive { Archive, Receipt }
 import ./mission { PassId }
 import ./portions { Payload, Portion, Run }
+import ./reserves { Reserve }
 
 pub data Plan {
   number: Int,  // Counts from 1. A plan replaces those with lower numbers.
   made_at: Int,
   carrier: PassId,               // The pass that takes it up.
   assignments: List<List<Run>>,  // By pass. Those before the carrier are empty.
+  reserves: List<Reserve> = [],  // Each priority's latest, as of `made_at`.
 }
 
 // No pass's list has the same portion twice.

@@ -5,6 +5,7 @@ import ./issued { Issued }
 import ./messages { Command, Plan, Report }
 import ./mission { Mission, PassId }
 import ./portions { Portion, Run }
+import ./reserves
 import ./schedule
 
 // A command is sent this many seconds before its cutoff, more than once in case a copy is lost.
@@ -161,7 +162,14 @@ pub fn Planner.revise(edit self, carrier: PassId, now: Int) -> Command? {
 
   if not @mission.can_instruct(carrier, now) { return none }
   assignments = schedule.assign(@mission, carrier, @wanted(carrier, now))
-  plan = Frozen.of(Plan { number: @history.size + 1, made_at: now, carrier, assignments })
+  plan = Frozen.of(Plan {
+    number: @history.size + 1,
+    made_at: now,
+    carrier,
+    assignments,
+    reserves: reserves.latest(@mission.reserves, now),
+  })
+
   @history.push(Issued { plan, receipt_count: @archive.receipts.size })
   Command { plan, receipts: @archive.receipts[issued.receipts_delivered(@history)..] }
 }

@@ -3,6 +3,7 @@
 import ./messages { Command, Plan, Status }
 import ./mission { FileId, PassId }
 import ./portions { Portion, Run }
+import ./reserves { Reserve }
 import ./scenario { Scenario }
 import ./simulation { Uplink }
 
@@ -21,16 +22,17 @@ pub fn Flight.reported_status(self) -> Status? {
   @heard_last else @slots.last_where(slot => slot.is_caught)?.status else @heard_first
 }
 
-type Replay {
+pub data Replay {
   scenario: Scenario,
   flights: List<Flight>,
   aboard: Set<Portion> = Set(),
-  lost: List<Run> = [],
+  lost: List<Run> = [],  // Including what's turned away.
+  turned_away: List<Portion> = [],
   plan: Plan? = none,
 }
 
-// What happens in each pass. `held` has the commands that the stations had as their passes opened.
-pub fn flights(scenario: Scenario, held: Map<PassId, Command>) -> List<Flight> {
+// Plays a whole run. `held` has the commands that the stations had as their passes opened.
+pub fn play(scenario: Scenario, held: Map<PassId, Command>) -> Replay {
   passes = scenario.mission.passes
   var replay = Replay {
     scenario,
@@ -39,7 +41,8 @@ pub fn flights(scenario: Scenario, held: Map<PassId, Command>) -> List<Flight> {
     }),
   }
 
-  for now in 0..(passes.map(window => window.end).max() else 0) {
+  times = passes.map(window => window.end) + scenario.mission.files.map(log => log.recorded_at)
+  for now in 0..=(times.max() else 0) {
     for file, log in scenario.mission.files {
       if log.recorded_at == now { replay.record(file) }
     }
@@ -55,20 +58,40 @@ pub fn flights(scenario: Scenario, held: Map<PassId, Command>) -> List<Flight> {
     }
   }
 
-  replay.flights
+  replay
 }
 
 fn Replay.record(edit self, file: FileId) {
-  logs = @scenario.logs
-  for index, payload in logs[file] {
-    used = @aboard.keys().sum(portion => logs[portion.file][portion.index].size)
-    if used + payload.size > @scenario.mission.recorder_bytes {
-      @lost.push(Run { file, first: index, count: logs[file].size - index })
-      return
+  mission = @scenario.mission
+  log = @scenario.logs[file]
+  free = mission.recorder_bytes - @bytes_aboard(_ => true)
+  unused = @in_force()
+    .filter(reserve => reserve.priority > mission.files[file].priority)
+    .sum(reserve => max(reserve.bytes - @bytes_aboard(priority => priority == reserve.priority), 0))
+  var refused = List<Portion>()
+  for index in 0..log.size {
+    portion = Portion { file, index }
+    needed = log[..index + 1].sum(payload => payload.size)
+    if needed + unused <= free {
+      @aboard.add(portion)
+    } else {
+      refused.push(portion)
+      if needed <= free { @turned_away.push(portion) }
     }
-
-    @aboard.add(Portion { file, index })
   }
+
+  @lost.extend(portions.runs_of(refused))
+}
+
+fn Replay.in_force(self) -> List<Reserve> {
+  if @plan is some(plan) { return plan.reserves }
+  @scenario.mission.reserves.filter(reserve => reserve.ordered_at is none)
+}
+
+fn Replay.bytes_aboard(self, counts_priority: fn(Int) -> Bool) -> Int {
+  @aboard.keys()
+    .filter(portion => counts_priority(@scenario.mission.files[portion.file].priority))
+    .sum(portion => @scenario.logs[portion.file][portion.index].size)
 }
 
 fn Replay.try_command(edit self, pass: PassId, command: Command, now: Int) {

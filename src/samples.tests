@@ -3,6 +3,7 @@ import random
 import ./mission { LogFile, Mission, Pass, Site }
 import ./network { Conditions, Fault, Trouble }
 import ./portions { Run }
+import ./reserves { Reserve }
 import ./scenario { Scenario }
 
 // A portion is 10 bytes. Station 0 is 5 seconds from the planner, and station 1 is 250.
@@ -93,6 +94,33 @@ pub fn patchy_scenario(seed: Int) -> Scenario {
   }
 
   scenario
+}
+
+// A patchy scenario with reserves and orders, some for a priority that no file has.
+pub fn reserved_scenario(seed: Int) -> Scenario {
+  var scenario = patchy_scenario(seed), rng = random.new(seed ^ 0x5eed), listed = List<Reserve>()
+  for priority in 0..4 {
+    var times = Set.of(List.filled_by(rng.below(4), _ => some(10 * rng.below(70))))
+    if rng.chance(0.5) { times.add(none) }
+    for ordered_at in times {
+      bytes = scenario.mission.recorder_bytes * rng.below(4) / 12
+      listed.push(Reserve { priority, bytes, ordered_at })
+    }
+  }
+
+  rng.shuffle(edit listed)
+  scenario.mission = Mission { ..scenario.mission, reserves: listed }
+  scenario
+}
+
+pub type Kind = random | patchy | reserved
+
+pub fn Kind.scenario(self, seed: Int) -> Scenario {
+  match self {
+    :random => random_scenario(seed)
+    :patchy => patchy_scenario(seed)
+    :reserved => reserved_scenario(seed)
+  }
 }
 
 fn random_conditions(edit rng: random.Rng) -> Conditions {

@@ -148,7 +148,10 @@ pub fn Satellite.obey(edit self, command: Command) -> List<Portion> {
       command.plan
     }
 
-  if @plan is not some(current) or current.number < command.plan.number { @plan = command.plan }
+  if @plan is not some(current) or current.number < command.plan.number {
+    @plan = command.plan
+    @reserves = command.plan.reserves
+  }
 
   var freed = List<Portion>()
   for receipt in command.receipts {

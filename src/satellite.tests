@@ -3,10 +3,10 @@ import ./mission { LogFile, Pass }
 import ./samples { log_of, mission_of, run, uplink }
 
 // A command for a mission with one pass.
-fn command(number: Int, send: [Run], stored: [Run] = []) -> Command {
+fn command(number: Int, send: [Run], stored: [Run] = [], keep: [Reserve] = []) -> Command {
   var archive = Archive.new()
   for portion in portions.expand(stored) { _ = archive.store(portion, Frozen.of([0]), 0) }
-  plan = Plan { number, made_at: 0, carrier: 0, assignments: [copy send] }
+  plan = Plan { number, made_at: 0, carrier: 0, assignments: [copy send], reserves: keep }
   Command { plan: Frozen.of(plan), receipts: archive.receipts }
 }
 
@@ -79,7 +79,7 @@ test "only its own priority uses a reserve, and using more than all of it makes 
 test "room that's freed goes back to its reserve" {
   var satellite = satellite_with(50, [Reserve { priority: 1, bytes: 30 }])
   expect satellite.offer(1, 25) == (3, 0) and satellite.kept_above(0) == 5
-  _ = satellite.obey(command(1, [], stored: [run(1, 1, 2)]))
+  _ = satellite.obey(command(1, [], stored: [run(1, 1, 2)], keep: satellite.reserves))
   expect satellite.kept_above(0) == 20
 }
 
@@ -92,6 +92,15 @@ test "when less is free than is being kept, only what would have fitted is turne
   var satellite = satellite_with(50, [Reserve { priority: 1, bytes: 40 }])
   expect satellite.offer(2, 30) == (3, 0)
   expect satellite.offer(0, 50) == (0, 2)
+}
+
+test "an order pushes nothing out, and an older command doesn't undo it" {
+  order = Reserve { priority: 1, bytes: 35, ordered_at: 20 }
+  var satellite = holding_three_portions()
+  _ = satellite.obey(command(2, [], keep: [order]))
+  _ = satellite.obey(command(1, [], keep: [Reserve { priority: 1, bytes: 0, ordered_at: 10 }]))
+  expect satellite.reserves == [order] and satellite.used == 25
+  expect satellite.kept_above(0) == 35
 }
 
 // A pass whose five slots begin at 100, 102 and so on opens with one list, and then takes a

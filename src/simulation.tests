@@ -3,7 +3,7 @@ import ./audit { Audit }
 import ./mission { LogFile, Pass }
 import ./network { Conditions, Fault }
 import ./replay
-import ./samples { downlink, log_of, mission_of, patchy_scenario, random_scenario, uplink }
+import ./samples { Kind, downlink, log_of, mission_of, random_scenario, uplink }
 
 fn Outcome.contacts(self) -> List<Contact> {
   @journal.filter_map(entry => if entry.event is :contact(contact) { contact } else { none })
@@ -117,9 +117,9 @@ test "a log that makes way for others goes in an idle pass, and is freed before 
 }
 
 test "each recorded portion is always aboard or archived, with its own bytes" {
-  is_patchy = each(false, true)
+  kind = each(Kind.all)
   for seed in 0..1000 {
-    scenario = if is_patchy { patchy_scenario(seed) } else { random_scenario(seed) }
+    scenario = kind.scenario(seed)
     outcome = run(scenario, seed)
     var aboard = Set<Portion>(), archived = Set<Portion>()
     for entry in outcome.in_order_of_effect() {
@@ -167,9 +167,9 @@ fn audited(scenario: Scenario, seed: Int) -> Audit {
 }
 
 test "each plan has all that's known to be unreceived, as far as there's room, and nothing else" {
-  is_patchy = each(false, true)
+  kind = each(Kind.all)
   for seed in 0..1000 {
-    scenario = if is_patchy { patchy_scenario(seed) } else { random_scenario(seed) }
+    scenario = kind.scenario(seed)
     carriers = audited(scenario, seed).plans.map(plan => plan.carrier)
     for pass, window in scenario.mission.passes {
       site = scenario.mission.sites[window.station]
@@ -226,8 +226,9 @@ test "a report has the last status that its station heard" {
 }
 
 test "each pass goes as a second-by-second model says" {
+  kind = each(Kind.patchy, Kind.reserved)
   for seed in 0..1000 {
-    scenario = patchy_scenario(seed)
+    scenario = kind.scenario(seed)
     var world = World(scenario, seed)
     var held = Map<PassId, Command>()
     var reports = Map<PassId, Report>()
@@ -242,7 +243,10 @@ test "each pass goes as a second-by-second model says" {
     entries = world.journal.filter(entry => entry.event is :contact(_))
     expect entries.map(entry => entry.at)
       == scenario.mission.passes.map(window => Int(window.start))
-    for pass, flight in replay.flights(scenario, held) {
+    model = replay.play(scenario, held)
+    expect world.satellite.overflowed == model.lost
+    expect portions.expand(world.satellite.turned_away) == model.turned_away
+    for pass, flight in model.flights {
       :contact(contact) = entries[pass].event else panic("only contacts were kept")
       expect contact.pass == pass
         and contact.uplink == flight.uplink
@@ -258,9 +262,9 @@ test "each pass goes as a second-by-second model says" {
 }
 
 test "no pass sends more than its window can carry, or the same portion twice" {
-  is_patchy = each(false, true)
+  kind = each(Kind.all)
   for seed in 0..1000 {
-    scenario = if is_patchy { patchy_scenario(seed) } else { random_scenario(seed) }
+    scenario = kind.scenario(seed)
     for contact in run(scenario, seed).contacts() {
       window = scenario.mission.passes[contact.pass]
       sent = portions.expand(contact.sent())

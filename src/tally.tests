@@ -1,7 +1,9 @@
 import ./mission { Pass }
 import ./network { Conditions, Fault }
 import ./reserves { Reserve }
-import ./samples { downlink, log_of, mission_of, patchy_scenario, random_scenario, run, uplink }
+import ./samples {
+  Kind, downlink, log_of, mission_of, patchy_scenario, random_scenario, run, uplink,
+}
 import ./scenario { Scenario }
 
 fn outcome_of(mission: Mission, faults: [Fault] = []) -> Outcome {
@@ -54,8 +56,9 @@ test "a portion that was once caught is a duplicate, even after a try that was l
 }
 
 test "a portion is called in time or late by when its report came" {
+  kind = each(Kind.random, Kind.reserved)
   for seed in 0..500 {
-    scenario = random_scenario(seed)
+    scenario = kind.scenario(seed)
     outcome = simulation.run(scenario, seed)
     var expected = scenario.logs.map(log => List.filled(log.size, Fate.lost))
     for entry in outcome.journal {
