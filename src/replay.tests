@@ -29,6 +29,8 @@ pub data Replay {
   lost: List<Run> = [],  // Including what's turned away.
   turned_away: List<Portion> = [],
   plan: Plan? = none,
+  peaks: Map<Int, Int> = Map(),  // By priority.
+  orders_heard: Map<Reserve, Int> = Map(),
 }
 
 // Plays a whole run. `held` has the commands that the stations had as their passes opened.
@@ -81,6 +83,10 @@ fn Replay.record(edit self, file: FileId) {
   }
 
   @lost.extend(portions.runs_of(refused))
+  for other in mission.files {
+    held = @bytes_aboard(priority => priority == other.priority)
+    @peaks[other.priority] = max(@peaks.get(other.priority) else 0, held)
+  }
 }
 
 fn Replay.in_force(self) -> List<Reserve> {
@@ -106,6 +112,10 @@ fn Replay.try_command(edit self, pass: PassId, command: Command, now: Int) {
   }
 
   if number > (@plan?.number else 0) {
+    for order in command.plan.reserves {
+      if not @in_force().has(order) { @orders_heard[order] = now }
+    }
+
     @plan = command.plan.value
     @flights[pass].uplink = :delivered(number, now)
   } else {

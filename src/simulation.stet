@@ -6,6 +6,7 @@ import ./mission { FileId, Mission, PassId }
 import ./network { Conditions, Network }
 import ./planner { Planner }
 import ./portions { Payload, Portion, Run }
+import ./reserves { Reserve }
 import ./satellite { Burst, Intake, Satellite }
 import ./scenario { Scenario }
 import ./station { Station }
@@ -40,7 +41,14 @@ pub type Event =
 
 pub data Entry { at: Int, event: Event }
 
-pub data Outcome { journal: List<Entry>, archive: Archive, satellite: Satellite, peak_used: Int }
+pub data Outcome {
+  journal: List<Entry>,
+  archive: Archive,
+  satellite: Satellite,
+  peak_used: Int,
+  peak_held: Map<Int, Int>,          // By priority.
+  in_force_from: Map<Reserve, Int>,  // The orders that the satellite has kept to.
+}
 
 type Message = command(Frozen<Command>) | report(Frozen<Report>) | acknowledgment
 
@@ -84,6 +92,8 @@ type World {
   next_sequence: Int = 0,
   journal: List<Entry> = [],
   peak_used: Int = 0,
+  peak_held: Map<Int, Int> = Map(),
+  in_force_from: Map<Reserve, Int> = Map(),
 }
   // No command, on a link or at a station, has a receipt for anything that the planner hasn't
   // stored.
@@ -218,6 +228,8 @@ pub fn run(scenario: Scenario, seed: Int) -> Outcome {
     archive: world.planner.archive,
     satellite: world.satellite,
     peak_used: world.peak_used,
+    peak_held: world.peak_held,
+    in_force_from: world.in_force_from,
   }
 }
 
@@ -262,10 +274,7 @@ fn World.perform(edit self, action: Action) {
   }
 
   match action {
-    :record(file) => {
-      intake = @satellite.record(file, @logs[file])
-      @note(:recorded(file, intake))
-    }
+    :record(file) => @record(file)
     :revise(pass) => @revise(pass)
     :send_command(pass, command) => @send(pass, :command(command))
     :get_through(late) => @get_through(late)
@@ -277,6 +286,15 @@ fn World.perform(edit self, action: Action) {
     :send_report(pass) => @send_report(pass)
     :deliver(pass, message) => @deliver(pass, message)
   }
+}
+
+fn World.record(edit self, file: FileId) {
+  intake = @satellite.record(file, @logs[file])
+  @note(:recorded(file, intake))
+
+  priority = @mission.files[file].priority
+  edit peak = @peak_held.get_or_insert(priority, 0)
+  peak = max(peak, @satellite.held_by(priority))
 }
 
 fn World.revise(edit self, carrier: PassId) {
@@ -373,6 +391,12 @@ fn World.hand_over(edit self, command: Command) -> (Uplink, List<Portion>) {
 
   number = command.plan.number
   freed = @satellite.obey(command)
+  for reserve in @satellite.reserves {
+    if reserve.ordered_at is not none and not @in_force_from.has(reserve) {
+      @in_force_from[reserve] = @now
+    }
+  }
+
   is_newest = @satellite.status().plan == number
   (if is_newest { :delivered(number, @now) } else { :overtaken(number, @now) }, freed)
 }

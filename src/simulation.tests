@@ -246,6 +246,7 @@ test "each pass goes as a second-by-second model says" {
     model = replay.play(scenario, held)
     expect world.satellite.overflowed == model.lost
     expect portions.expand(world.satellite.turned_away) == model.turned_away
+    expect world.peak_held == model.peaks and world.in_force_from == model.orders_heard
     for pass, flight in model.flights {
       :contact(contact) = entries[pass].event else panic("only contacts were kept")
       expect contact.pass == pass

@@ -1,7 +1,8 @@
-// Sums a run up: the files, the duplicates, the missed deadlines and the recorder.
+// Sums a run up: the files, the duplicates, the missed deadlines, the reserves and the recorder.
 import unicode
 import ./mission { Mission }
 import ./portions
+import ./reserves { Reserve }
 import ./simulation { Outcome }
 import ./tally { Fate, FileTally, Traffic }
 import ./wording { pass_name, portion_count, portion_list }
@@ -9,7 +10,7 @@ import ./wording { pass_name, portion_count, portion_list }
 pub fn sections(mission: Mission, outcome: Outcome, files: [FileTally]) -> List<Text> {
   traffic = tally.traffic(mission, outcome)
   short = files.filter(file => not file.is_in_time())
-  [
+  var all: List<Text> = [
     section("Files", file_table(mission, files)),
     section(
       "Duplicate transmissions",
@@ -18,8 +19,14 @@ pub fn sections(mission: Mission, outcome: Outcome, files: [FileTally]) -> List<
       ),
     ),
     section("Late or missing data", short.flat_map(file => shortfall_lines(mission, file))),
-    section("Totals", total_lines(outcome, traffic)),
   ]
+  if not mission.reserves.is_empty() {
+    all.push(section("Reserves", mission.reserves.map(reserve => reserve_line(outcome, reserve))))
+    all.push(section("By priority", priority_table(mission, outcome, files)))
+  }
+
+  all.push(section("Totals", total_lines(outcome, traffic)))
+  all
 }
 
 pub fn section(title: Str, lines: [Text]) -> Text {
@@ -60,6 +67,37 @@ fn shortfall_lines(mission: Mission, file: FileTally) -> List<Text> {
   }
 
   lines
+}
+
+fn reserve_line(outcome: Outcome, reserve: Reserve) -> Text {
+  room = "{reserve.bytes} bytes for priority {reserve.priority}"
+  ordered_at = reserve.ordered_at else return "{room}: in force from the start"
+  match outcome.in_force_from.get(reserve) {
+    some(at) => "{room}, ordered at {ordered_at}s: in force from {at}s"
+    none => "{room}, ordered at {ordered_at}s: never in force"
+  }
+}
+
+fn priority_table(mission: Mission, outcome: Outcome, files: [FileTally]) -> List<Text> {
+  var fates_by_priority = Map<Int, List<Fate>>()
+  for file in files {
+    fates_by_priority.get_or_insert(mission.files[file.file].priority, []).extend(file.fates)
+  }
+
+  var headings: List<Text> = ["priority", "portions"]
+  for fate in Fate.all { headings.push(fate.heading) }
+  headings.push("peak bytes")
+
+  var rows: List<List<Text>> = [headings]
+  for priority in reverse fates_by_priority.keys().sorted() {
+    fates = fates_by_priority[priority]
+    var row: List<Text> = ["{priority}", "{fates.size}"]
+    for fate in Fate.all { row.push("{fates.count(each => each == fate)}") }
+    row.push("{outcome.peak_held[priority]}")
+    rows.push(row)
+  }
+
+  unicode.format_table(rows, rows[0].map(_ => unicode.Align.right)).lines().map(line => "{line}")
 }
 
 fn total_lines(outcome: Outcome, traffic: Traffic) -> List<Text> {

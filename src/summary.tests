@@ -67,3 +67,41 @@ test "where passes overlap, a frame that follows a lost one is a retry" {
   text = overlapping_summary([Fault { trouble: :equipment, start: 1002, end: 1003 }])
   expect text.contains("sent: 5 portions, including 1 retry and 0 duplicates\n")
 }
+
+fn summary_of(mission: Mission) -> List<Text> {
+  logs = mission.files.map(log => portions.zeros(log.bytes, 10))
+  outcome = simulation.run(Scenario { mission, conditions: List.filled(2, Conditions {}), logs }, 1)
+  sections(mission, outcome, tally.files(mission, outcome))
+}
+
+test "each priority that a file has gets a row, even if the file is empty or nothing is reserved" {
+  logs = [
+    LogFile { ..log_of(1200), priority: Int.min_value() },
+    log_of(0),
+    LogFile { ..log_of(1), priority: Int.max_value() },
+  ]
+  mission = Mission { ..mission_of(logs, []), reserves: [Reserve { priority: 7, bytes: 0 }] }
+  expect summary_of(mission)[4] == """
+    By priority
+                  priority  portions  in time  late  still aboard  turned away  lost  peak bytes
+       9223372036854775807         1        0     0             0            0     1           0
+                         0         0        0     0             0            0     0           0
+      -9223372036854775808      1200        0     0           100            0  1100        1000
+
+    """
+}
+
+test "an order that's replaced in the second that it arrives was still in force" {
+  mission = Mission {
+    ..mission_of([], [uplink(300, station: 1), uplink(300)]),
+    reserves: [0, 20, 21].map(at => Reserve { priority: 1, bytes: 10, ordered_at: at }),
+  }
+
+  expect summary_of(mission)[3] == """
+    Reserves
+      10 bytes for priority 1, ordered at 0s: never in force
+      10 bytes for priority 1, ordered at 20s: in force from 300s
+      10 bytes for priority 1, ordered at 21s: in force from 300s
+
+    """
+}

@@ -4,12 +4,12 @@ import ./mission { FileId, LogFile, Mission, PassId }
 import ./portions { Portion, Run }
 import ./simulation { Outcome }
 
-pub table Fate | description: Str {
-  in_time      | "in time"
-  late         | "late"
-  aboard       | "still aboard"
-  turned_away  | "turned away"
-  lost         | "lost to a full recorder"
+pub table Fate | description: Str          | heading: Str {
+  in_time      | "in time"                 | "in time"
+  late         | "late"                    | "late"
+  aboard       | "still aboard"            | "still aboard"
+  turned_away  | "turned away"             | "turned away"
+  lost         | "lost to a full recorder" | "lost"
 }
 
 pub data FileTally {
