@@ -146,6 +146,18 @@ test "two runs don't mix their files in one folder" with scenarios {
 // Each NAME.json is a scenario, and NAME.txt is what it prints.
 const golden = embed "golden/"
 
+fn with_golden(scene: fn()) {
+  with_tool(() => {
+    for (file, contents) in golden { write_file(file, contents) }
+    scene()
+  })
+}
+
+fn expect_golden(name: Str, exit_code: Int, options: Str = "") {
+  stdout = read_file("{name}.txt") else panic("each scenario that runs has its output")
+  expect run_command("{name}.json {options}") == CommandResult { exit_code, stdout }
+}
+
 test "runs in which a command's first try is spoiled" with scenarios {
   (name, exit_code) = each(
     ("one_second_fault", 0),
@@ -157,9 +169,45 @@ test "runs in which a command's first try is spoiled" with scenarios {
     ("overlapping_passes", 1),
     ("most_tries", 0),
   )
+  with_golden(() => expect_golden(name, exit_code))
+}
+
+test "runs with reserves" with scenarios {
+  (name, options) = each(
+    ("reserve_saves_flare", ""),
+    ("several_reserves", ""),
+    ("reserve_after_freeing", "--summary"),
+    ("order_in_late_command", ""),
+    ("orders_never_in_force", ""),
+    ("order_in_overtaken_plan", ""),
+  )
+  with_golden(() => expect_golden(name, 1, options))
+}
+
+test "reserves that can't be kept exit with 2" with scenarios {
+  with_golden(() => {
+    expect run_command("reserves_too_large.json")
+      == refusal("the reserves at 100s add up to more than recorder_bytes")
+    expect run_command("reserves_clash.json") == refusal("priority 1 has two reserves at 100s")
+  })
+}
+
+fn with_reserves(list: Str) -> Text {
+  clear.replace(`"faults"`, "\"reserves\": {list}, \"faults\"")
+}
+
+test "an empty list of reserves changes nothing" with scenarios {
   with_tool(() => {
-    for (file, contents) in golden { write_file(file, contents) }
-    stdout = read_file("{name}.txt") else panic("each scenario has its output")
-    expect run_command("{name}.json") == CommandResult { exit_code, stdout }
+    write_file("empty", with_reserves("[]"))
+    expect run_command("empty --logs logs") == run_command("clear --logs logs")
+  })
+}
+
+test "a file that lacks only what was turned away is partial" with scenarios {
+  with_tool(() => {
+    write_file("reserved", with_reserves(`[{"priority": 1, "bytes": 91}]`))
+    expect run_command("reserved --logs logs --out got").exit_code == 1
+    expect read_file_bytes("got/partial/a") == concat(["01234567", [0, 0]])
+    expect read_file("got/complete/a") is none
   })
 }
