@@ -19,7 +19,25 @@ pub type Satellite {
   // The recorder never holds more than it has room for.
   claim @used == @recorder.values().sum(payload => payload.size) and @used <= @capacity
 
+  claim every priority: Int { (@held.get(priority) else 0) == @bytes_aboard(priority) }
+
   claim @plan is not some(plan) or plan.has_no_repeats()
+
+spec fn Satellite.bytes_aboard(self, priority: Int) -> Int {
+  @recorder.entry_list()
+    .sum(entry => if @priorities.get(entry.key.file) == priority { entry.value.size } else { 0 })
+}
+
+spec fn Satellite.unused(self, reserve: Reserve) -> Int {
+  max(reserve.bytes - @bytes_aboard(reserve.priority), 0)
+}
+
+// The unused parts of all the reserves in force for higher priorities.
+spec fn Satellite.unused_above(self, priority: Int) -> Int {
+  @reserves.sum(reserve => if reserve.priority > priority { @unused(reserve) } else { 0 })
+}
+
+spec fn bytes_in(payloads: [Payload]) -> Int { payloads.sum(payload => payload.size) }
 
 // Frames that go back to back from one of a pass's slots on, and the status that goes with them.
 pub data Burst { first_slot: Int, frames: List<Frame>, status: Status }
@@ -57,6 +75,8 @@ pub fn Satellite.held_by(self, priority: Int) -> Int { @held.get(priority) else 
 
 // The room that's being kept for priorities above this one.
 fn Satellite.kept_above(self, priority: Int) -> Int {
+  claim result == @unused_above(priority) and result >= 0
+
   @reserves.sum(reserve => {
     if reserve.priority > priority { max(reserve.bytes - @held_by(reserve.priority), 0) } else { 0 }
   })
@@ -73,9 +93,20 @@ pub fn Satellite.record(edit self, file: FileId, payloads: [Payload]) -> Intake 
     @recorder.get(Portion { file, index }) == payloads.get(index)
   }
 
+  // It takes no room that's being kept for a higher priority, and one more portion would.
+  claim result.kept == 0 or @used + @unused_above(@priorities[file]) <= @capacity
   claim if payloads.get(result.kept) is some(refused) {
-    @used + refused.size + @kept_above(@priorities[file]) > @capacity
+    @used + refused.size + @unused_above(@priorities[file]) > @capacity
   }
+
+  // What's turned away is all the rest that would have fitted with no reserves.
+  claim old @used + bytes_in(payloads[..result.kept + result.turned_away]) <= @capacity
+  claim result.kept + result.turned_away == payloads.size
+    or old @used + bytes_in(payloads[..result.kept + result.turned_away + 1]) > @capacity
+
+  // No log loses anything for the sake of logs that are no more important.
+  claim result.turned_away == 0
+    or any reserve in @reserves { reserve.priority > @priorities[file] and reserve.bytes > 0 }
 
   // Nothing else is added, and the rest of the log is noted.
   claim every portion, _ in @recorder {
@@ -89,12 +120,19 @@ pub fn Satellite.record(edit self, file: FileId, payloads: [Payload]) -> Intake 
       old @overflowed + [Run { file, first: result.kept, count: payloads.size - result.kept }]
     }
 
-  claim @plan == old @plan and @capacity == old @capacity
+  claim @turned_away
+    == if result.turned_away == 0 {
+      old @turned_away
+    } else {
+      old @turned_away + [Run { file, first: result.kept, count: result.turned_away }]
+    }
+
+  claim @plan == old @plan and @capacity == old @capacity and @reserves == old @reserves
 
   free = @capacity - @used
   kept = count_fitting(payloads, free - @kept_above(@priorities[file]))
   turned_away = count_fitting(payloads, free) - kept
-  for index in 0..kept { @store(Portion { file, index }, payloads[index]) }
+  @store(file, payloads[..kept])
   if kept < payloads.size {
     @overflowed.push(Run { file, first: kept, count: payloads.size - kept })
   }
@@ -108,6 +146,10 @@ pub fn Satellite.record(edit self, file: FileId, payloads: [Payload]) -> Intake 
 
 // How many of a log's first portions fit in this room, which may be less than nothing.
 fn count_fitting(payloads: [Payload], room: Int) -> Size {
+  claim result <= payloads.size
+  claim result == 0 or bytes_in(payloads[..result]) <= room
+  claim result == payloads.size or bytes_in(payloads[..result + 1]) > room
+
   var left = room
   for index, payload in payloads {
     if payload.size > left { return index }
@@ -117,13 +159,23 @@ fn count_fitting(payloads: [Payload], room: Int) -> Size {
   payloads.size
 }
 
-fn Satellite.store(edit self, portion: Portion, payload: Payload) {
-  proved require @used + payload.size <= @capacity
+fn Satellite.store(edit self, file: FileId, payloads: [Payload]) {
+  proved require @used + bytes_in(payloads) <= @capacity
+  claim @used == old @used + bytes_in(payloads)
+  claim every other: Int {
+    other == @priorities[file] or @held.get(other) == (old @held).get(other)
+  }
 
-  if @recorder.has(portion) { panic("a log is recorded only once") }
-  @recorder[portion] = payload
-  @used += payload.size
-  @held.get_or_insert(@priorities[portion.file], 0) += payload.size
+  priority = @priorities[file]
+  for index, payload in payloads {
+    invariant @used == old @used + bytes_in(payloads[..index])
+
+    portion = Portion { file, index }
+    if @recorder.has(portion) { panic("a log is recorded only once") }
+    @recorder[portion] = payload
+    @used += payload.size
+    @held.get_or_insert(priority, 0) += payload.size
+  }
 }
 
 // Takes a command, which may be old or repeated, and returns the portions that it freed.
@@ -139,6 +191,7 @@ pub fn Satellite.obey(edit self, command: Command) -> List<Portion> {
 
   claim every portion, _ in @recorder { (old @recorder).has(portion) }
   claim @overflowed == old @overflowed and @capacity == old @capacity
+  claim @turned_away == old @turned_away
 
   // It follows the newest plan that it has heard.
   claim @plan

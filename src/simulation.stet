@@ -109,6 +109,7 @@ type World {
   claim @planner.archive.is_true_to(@logs)
 
   claim @satellite.capacity == @mission.recorder_bytes
+  claim @satellite.priorities == @mission.files.map(log => log.priority)
 
   claim every next in @agenda.items() { has_no_repeats(next.action) }
 
