@@ -133,6 +133,11 @@ pub fn Planner.revise(edit self, carrier: PassId, now: Int) -> Command? {
       and every receipt in command.receipts { @archive.portions.has(receipt.portion()) }
   }
 
+  // It has the orders that have been given, and none that's still to come.
+  claim if result is some(command) {
+    reserves.are_latest(command.plan.reserves, @mission.reserves, now)
+  }
+
   // The plan has each portion that's needed once, unless there's no room for it, and has no other.
   claim if result is some(command) {
     every portion: Portion {

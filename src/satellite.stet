@@ -23,6 +23,12 @@ pub type Satellite {
 
   claim @plan is not some(plan) or plan.has_no_repeats()
 
+  // It keeps to its plan's reserves, and to no order until it has a plan.
+  claim match @plan {
+    some(plan) => @reserves == plan.reserves
+    none => every reserve in @reserves { reserve.ordered_at is none }
+  }
+
 spec fn Satellite.bytes_aboard(self, priority: Int) -> Int {
   @recorder.entry_list()
     .sum(entry => if @priorities.get(entry.key.file) == priority { entry.value.size } else { 0 })
@@ -63,6 +69,8 @@ pub spec fn Burst.is_true_to(self, logs: [List<Payload>]) -> Bool {
 pub data Intake { kept: Size, turned_away: Size }
 
 pub fn Satellite.new(mission: Mission) -> Satellite {
+  claim reserves.are_latest(result.reserves, mission.reserves, reserves.at_start)
+
   Satellite {
     capacity: mission.recorder_bytes,
     priorities: mission.files.map(log => log.priority),
@@ -200,6 +208,11 @@ pub fn Satellite.obey(edit self, command: Command) -> List<Portion> {
     } else {
       command.plan
     }
+
+  // An older command never undoes an order.
+  claim if old @plan is some(current) and command.plan.number < current.number {
+    @reserves == old @reserves
+  }
 
   if @plan is not some(current) or current.number < command.plan.number {
     @plan = command.plan

@@ -265,10 +265,10 @@ fn World.perform(edit self, action: Action) {
   claim if action is :record(file) { @has_recorded(file) }
   claim every file: FileId { not (old self).has_recorded(file) or @has_recorded(file) }
 
-  // Apart from recording, the satellite changes only in a second in which a command can get
-  // through.
+  // Apart from recording, which leaves its reserves alone, the satellite changes only in a second
+  // in which a command can get through.
   claim identical(@satellite, old @satellite) or match action {
-    :record(_) => true
+    :record(_) => @satellite.reserves == old @satellite.reserves
     :open(pass) => can_get_through(pass, @now, @mission, @network.conditions)
     :get_through(late) => can_get_through(late.pass, @now, @mission, @network.conditions)
     else => false
