@@ -17,11 +17,37 @@ Here a storm has spoiled pass 2, and the station of pass 3 is cut off. `10/10` i
 
 The exit code is 0 if all data arrived in time, 1 if some is late or missing, 2 for bad input, and 3 if the output couldn't be written. Running out of memory gives 102, and a closed pipe 141.
 
+## Keeping room for important logs
+
+A *reserve* keeps room on the recorder for the logs of one priority. Less important logs have to leave its unused part free, and what they lose by that is *turned away*. An *order* changes a reserve, from when a plan that carries it gets through.
+
+    tmp/main examples/campaign.json --summary
+
+That scenario keeps 300 of its 1,000 bytes for priority 2, doubles that for a campaign, and then lifts it.
+
+    "reserves": [
+      {"priority": 2, "bytes": 300},
+      {"priority": 2, "bytes": 600, "ordered_at": 1000},
+      {"priority": 2, "bytes": 0, "ordered_at": 3000}
+    ]
+
+Without them, 7 of the 9 important portions are lost. With them none is, and 5 routine ones are turned away.
+
+    Reserves
+      300 bytes for priority 2: in force from the start
+      600 bytes for priority 2, ordered at 1000s: in force from 2000s
+      0 bytes for priority 2, ordered at 3000s: in force from 3400s
+
+    By priority
+      priority  portions  in time  late  still aboard  turned away  lost  peak bytes
+             2         9        9     0             0            0     0         600
+             0        16       11     0             0            5     0         700
+
 ## The nodes
 
-- **The planner** (src/planner.stet) archives what the stations report. For each uplink it makes a new plan, nearly as late as the link allows, and sends it with receipts for what's archived. It plans a portion again when a report shows that it was missed, or that its plan never arrived, or when the report is overdue. Priority decides who gets room.
+- **The planner** (src/planner.stet) archives what the stations report. For each uplink it makes a new plan, nearly as late as the link allows, and sends it with the latest reserves and with receipts for what's archived. It plans a portion again when a report shows that it was missed, or that its plan never arrived, or when the report is overdue. Priority decides who gets room in a pass.
 - **A station** (src/station.stet) tries its command in each second of a pass until it gets through, 900 times at most. It drops damaged frames, and repeats its report, which carries the data, until the planner acknowledges it.
-- **The satellite** (src/satellite.stet) follows the newest plan that it has heard, and frees the portions that it has receipts for. A plan that arrives partway through its pass gets the slots that haven't begun.
+- **The satellite** (src/satellite.stet) follows the newest plan that it has heard, keeps to its reserves, and frees the portions that it has receipts for. A plan that arrives partway through its pass gets the slots that haven't begun.
 
 They know the schedule but not the faults, and talk only through src/network.stet, which src/simulation.stet drives. Sending a portion again is a *retry* if every earlier try was lost, and a *duplicate* if a station already had it.
 
@@ -37,8 +63,9 @@ It's a JSON object like examples/storm.json. Times are whole seconds from the st
 | `stations` | `name`, and its link to the planner: [`delay`], [`jitter`, the most that's added to it], [`loss_percent`, under 100], [`duplicate_percent`]. |
 | `passes` | `station`, `start`, `end`, `bytes_per_second`, [`uplink`, true if it can carry instructions]. |
 | [`faults`] | `station`, `start`, `end` and `kind`: `weather` garbles [`loss_percent`] of the radio traffic, or all of it; `equipment` silences the radio; `link` cuts the station off from the planner. |
+| [`reserves`] | `priority`, `bytes`, [`ordered_at`, when the planner is given it as an order]. One without that is in force from the start. No two may have the same priority and time, and the latest ones may never add up to more than `recorder_bytes`. |
 
-A run is held in memory. A month with 1,000 passes, 500 files and a million portions (test/large.py) took 5 seconds and 200 MB, plus the size of any real logs. Memory grows with passes times uplinks: 12,000 passes, half of them uplinks, took 3 GB. Time grows with the square of the number of files that compete for room: 4,000 files in 200 passes took half a minute.
+A run is held in memory. A month with 1,000 passes, 500 files and a million portions (test/large.py) took 5 seconds and 200 MB, plus the size of any real logs. Memory grows with passes times uplinks: 12,000 passes, half of them uplinks, took 3 GB. It also grows with uplinks times the priorities that have reserves: 100,000 of those took that month to 1.5 GB. Time grows with the square of the number of files that compete for room: 4,000 files in 200 passes took half a minute.
 
 ## What's proved, and what's tested
 
@@ -49,13 +76,15 @@ The proofs cover every run and call that finishes. That none panics or goes on f
 | 1. Freeing | In any run, whatever the network does, a portion leaves the recorder only when it's in the planner's archive, and it stays there. A command frees just the portions that it has receipts for. | That each command has all the receipts that the satellite lacks, so that room is freed. |
 | 2. Windows | No plan assigns a pass more than its window can carry. The satellite follows the newest plan that it has heard, and opens a pass with just what that assigns to it and is aboard. | That the simulation asks it for the right pass. The radio also checks each frame against the window as it runs. |
 | 3. Instructions | Every plan is made in time to reach an uplink at the link's longest delay, and gives no work to a pass before that uplink. In an earlier pass, the planner counts on the newest plan that goes up by then and that the satellite has named, or that it has had no sign of missing. | That each uplink that can be reached gets a plan, and that it's sent on time. |
-| 4. The recorder | It never holds more than the scenario's `recorder_bytes`. A new log pushes out nothing, and is cut short only at a portion that doesn't fit. | |
+| 4. The recorder | It never holds more than the scenario's `recorder_bytes`. A new log pushes out nothing, and is cut short only as rule 10 requires. | |
 | 5. Assembled files | In any run, every archived portion has the bytes that were recorded, so a file that's called complete assembles to the original. This is for the simulated weather, which changes one byte of a frame. A CRC-32 can miss worse damage. | Reading the logs, cutting them into the right number of portions, and saving the files. |
-| 6. No silent loss | After any run, each recorded portion is archived, aboard or noted as lost to a full recorder. The tally gives each one its true fate, and each file the time of its last arrival. | Printing the tally, and the exit code. |
+| 6. No silent loss | After any run, each recorded portion is archived, aboard or noted as not kept. As a log is recorded, just those of its refused portions that would have fitted with no reserves are noted as turned away. The tally gives each portion the fate that the archive, the recorder and those notes bear out, and each file the time of its last arrival. | Printing the tally, the table by priority with its peaks, and the exit code. |
 | 7. Planning again | Each plan has every portion that's needed exactly once, unless all the passes that could carry it are full, and it has no other. A portion is needed unless it's archived, reported lost, or expected from an earlier pass whose report is neither in nor overdue. The planner takes in all of each new report, and forgets no loss. | That whatever a station catches reaches the planner in the end. |
 | 8. Commands | Apart from recording, the satellite changes only in one of an uplink's first 900 seconds, and never in one in which a fault stops all of that station's radio traffic. The tries never go past a second that's free of faults. | That a station makes all of its tries, that each has its own luck in partial weather, that a command acts just when its luck holds, and the order of events within that second. |
 | 9. A change of plan | In any run, no pass sends the same portion twice. When a pass changes plan, the slots that have begun stay as they were, and the rest get as much of the new list as fits in the window, without what's already sent or isn't aboard. | That the simulation changes the right pass, and only for the newest plan, and which status the station hears. The radio also checks each frame against the window as it runs. |
+| 10. Reserves | A log that keeps anything leaves free the unused parts of all the reserves in force for higher priorities, going by what's really aboard. It's cut short only at a portion that would take some of that room, or doesn't fit. Nothing is turned away unless a higher priority has a reserve. | That the status tells the planner what was turned away. |
+| 11. Orders | Each plan has just the latest reserve of each priority as of its own second. The satellite starts with the reserves that aren't orders, and once it has a plan keeps to just that plan's. They change only in a second in which a command can get through (rule 8), and never by an older command. | Just when a command acts, as in rule 8, and the time from which an order is said to be in force. |
 
 It's also proved that no file is assigned to a pass that opens before it's recorded, and that files are ranked by priority, then by the earliest deadline that can be met, and then as they're listed. That the slots go by that rank, that no sharing would serve it better, and that no file waits needlessly beyond a pass with room, is only tested.
 
-So are the network's delays and losses, reading scenarios, the counts of retries and duplicates, and the timeline, though it's proved that an uplink counts as delivered only if the satellite then follows its plan. The tests use examples, and generated runs with lost, late and repeated messages, in which a slow model (src/audit.tests) judges every plan, and another (src/replay.tests) plays each pass second by second.
+So are the network's delays and losses, reading and refusing scenarios, the counts of retries and duplicates, and the timeline, though it's proved that an uplink counts as delivered only if the satellite then follows its plan. The tests use examples, and generated runs with lost, late and repeated messages, in which a slow model (src/audit.tests) judges every plan, and another (src/replay.tests) plays the recorder and each pass second by second.

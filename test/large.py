@@ -30,9 +30,23 @@ for n in range(1, PASSES + 1):
     scenario["passes"].append({**window, "bytes_per_second": 12_000, "uplink": n % 2 == 1})
     if rng.random() < 0.2:
         scenario["faults"].append({**window, "kind": rng.choice(["weather", "equipment", "link"])})
-with open("large.json", "w") as file:
-    json.dump(scenario, file)
 
-run = subprocess.run([os.environ["PROGRAM"], "large.json"], stdout=subprocess.PIPE, text=True)
-assert run.returncode == 1, run.returncode  # Some deadlines can't be met.
-assert "archived: 1,000,000 portions" in run.stdout, run.stdout[-300:]
+
+def report_of(scenario):
+    with open("large.json", "w") as file:
+        json.dump(scenario, file)
+    run = subprocess.run([os.environ["PROGRAM"], "large.json"], stdout=subprocess.PIPE, text=True)
+    assert run.returncode == 1, run.returncode  # Some deadlines can't be met.
+    return run.stdout
+
+
+report = report_of(scenario)
+assert "archived: 1,000,000 portions" in report, report[-300:]
+
+# With an order in each gap, all of the recorder is kept for the top priority throughout.
+room = {"priority": 4, "bytes": scenario["recorder_bytes"]}
+orders = [{**room, "ordered_at": n * GAP} for n in range(PASSES)]
+report = report_of({**scenario, "reserves": [room] + orders})
+important = sum(file["priority"] == 4 for file in scenario["files"])
+assert f"archived: {important * 2000:,} portions" in report, report[-900:]
+assert report.count("turned away:") == 2 * (FILES - important)  # In the timeline and the summary.

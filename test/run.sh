@@ -1,5 +1,5 @@
 #!/bin/sh
-# Runs the built program, $PROGRAM, on the README's example.
+# Runs the built program, $PROGRAM, on the README's examples.
 set -eu
 examples=$(dirname "$0")/../examples
 
@@ -10,6 +10,13 @@ grep -qF 'flare.log missed its deadline of 3000s' report
 grep -qF 'counts pass 3 (troll) as lost' report
 grep -qF 'archived: 37 portions' report
 cmp "$examples/logs/plasma.csv" got/complete/plasma.csv
+
+code=0
+"$PROGRAM" "$examples/campaign.json" --summary > report || code=$?
+test "$code" = 1
+grep -qF '600 bytes for priority 2, ordered at 1000s: in force from 2000s' report
+grep -qE '^ +2 +9 +9 +0 +0 +0 +0 +600$' report
+grep -qE '^ +0 +16 +11 +0 +0 +5 +0 +700$' report
 
 # A report that can't be written isn't passed off as a finished run.
 if [ -w /dev/full ]; then
