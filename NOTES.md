@@ -1,7 +1,7 @@
 # Notes
 
 ## Open questions
-- **Was an order in force, if a newer plan replaced it in the very second that it arrived?** Taken as: yes, from that second, since its command acted. No log can have been recorded under it.
+- **Should an uplink get a plan if it's booked too late for a command to be sure of reaching its station?** The ticket on bookings would make one at the booking, but rule 3 forbids that. Taken as: it gets no plan and no command, even if a lucky delay could have been in time. It still sends what another uplink's plan gives it.
 
 ## Rules that must always hold
 1. The satellite frees a portion only after learning that it's safely stored on the ground.
@@ -15,6 +15,7 @@
 9. No pass sends more than its window can carry, or the same portion twice, even when its plan changes partway.
 10. A log never takes room that's being kept for a higher priority, and is never cut shorter than that and the recorder's size require.
 11. An order has no effect before a command that carries it gets through, and an older command never undoes it.
+12. No plan uses or counts on a pass before it's booked.
 
 ## Other rules
 - A portion is safely stored once it's in the planner's archive. A station's own copy doesn't count. Deadlines are measured at the archive too.
@@ -22,6 +23,7 @@
 - Neither a full recorder nor a reserve pushes anything out. A new log keeps as many of its first portions as fit while leaving free the unused parts of all the reserves for higher priorities. Any more that it would have kept by ignoring reserves just then are turned away, and the rest are lost to a full recorder.
 - The planner foresees neither a full recorder nor what's turned away. It plans every log until a status says that it wasn't kept.
 - Each plan carries every priority's latest reserve as of the second that it's made, counting that second's orders. The satellite keeps to the reserves of the newest plan that it has heard, and until it hears one, to those with no `ordered_at`. An order at second 0 needs a command like any other.
+- An order that a newer plan replaces in the very second that it arrives was in force from that second, since its command acted.
 - The timeline compares plans only by their passes, so one that's "as plan 1" may carry other reserves.
 - A plan assigns no portion twice, so what's spoiled after the last plan is made stays aboard.
 - About a month is long enough for a mission.
@@ -32,8 +34,10 @@
 - No portion is planned beyond a pass that has room for it, unless only the later pass meets its deadline. Passes are filled in the order that they open, however slow their links are.
 - Logs of the same second are recorded in the order that they're listed, and before an uplink in that second frees any room or changes any reserve.
 - A file can go in a pass only if it's recorded by the time that the pass opens.
-- The satellite starts with no plan, and sends nothing until one arrives. An uplink that opens before a message sent at time 0 is sure to reach its station gets no plan.
-- A command is sent to its station 30, 15 and 0 seconds before the last moment that's sure to be in time. It governs the pass that takes it up, too.
+- The satellite starts with no plan, and sends nothing until one arrives. An uplink gets no plan if it opens before a message is sure to reach its station, when that's sent at its booking, or at time 0 if it has none.
+- A command is sent to its station 30, 15 and 0 seconds before the last moment that's sure to be in time, and its plan is made at the first of those times. Each that would come before the pass's booking is at the booking instead. The plan governs the pass that takes it up, too.
+- A plan that's made before a pass's booking shares out the data as if the pass weren't there. One that's made in that second or later uses it like any other. A booking brings about no plan but an uplink's own.
+- A pass with `booked_at` has an entry in the timeline at that second, even if it's 0. Bookings come first among a second's entries, in the order of their passes.
 - Plans are numbered as they're made, so one for a station on a slow link may go up after a newer one. The satellite then takes only its receipts, and a pass that's already open goes on as it opened.
 - A station that holds a command as its pass opens tries it once in each second of the pass, until it gets through, for 900 tries at most. Each try meets the faults of its own second, with its own luck in partial weather. A command that reaches the station after the pass opens isn't used.
 - A command acts in the second that it gets through. One that's late acts before any pass opens in that second, and several act in the order of their passes.
@@ -44,7 +48,7 @@
 - Once a report has named a plan as aboard, the planner never takes it as missed, even if a status from before it got through comes in later.
 - A report is overdue once its pass's end plus the link's longest delay has gone by.
 - A station repeats a report after a round trip plus a pause, which doubles from 10 seconds to an hour. The run ends when every report is acknowledged.
-- Passes are numbered from 1 in the order that they open, with uplinks first among those that open together.
+- Passes are numbered from 1 in the order that they open, whenever they're booked, with uplinks first among those that open together.
 - Of two tries at a portion, the earlier is the one whose frame ends first. Within a second, it's the one in the pass with the lower number.
 - A file of which nothing arrived isn't written to `--out`. If saving fails partway, the files that were already saved stay. A run that's killed may also leave a hidden, unfinished file whose name ends in `.saving~`.
 - A log that's a link to somewhere outside the `--logs` folder is refused.
