@@ -192,6 +192,13 @@ test "reserves that can't be kept exit with 2" with scenarios {
   })
 }
 
+test "a pass that's booked after it opens exits with 2" with scenarios {
+  with_golden(() => {
+    expect run_command("booked_after_start.json")
+      == refusal(`"passes[1]": booked_at can't be after start`)
+  })
+}
+
 fn with_reserves(list: Str) -> Text {
   clear.replace(`"faults"`, "\"reserves\": {list}, \"faults\"")
 }

@@ -1,5 +1,5 @@
-// What every node knows before the run: the logs, the stations and the schedule of passes. The
-// reserves are here too, though the planner acts on an order only from its second.
+// What every node knows before the run: the logs, the stations and the schedule of passes. Orders
+// and booked passes are here too, though the planner acts on each only from its second.
 import ./reserves { Reserve }
 
 // These bounds keep a window's length times its rate inside an Int.
@@ -30,6 +30,7 @@ pub data Pass {
   end: Seconds,
   bytes_per_second: Rate,
   has_uplink: Bool = false,
+  booked_at: Seconds? = none,  // When the planner learns of it, if it doesn't know from the start.
 } where start < end
 
 pub data Mission {

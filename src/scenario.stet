@@ -49,7 +49,10 @@ data PassEntry {
   end: Seconds,
   bytes_per_second: Rate,
   uplink: Bool = false,
-} where start < end, "must end after it starts"
+  booked_at: Seconds?,
+}
+  where start < end, "must end after it starts",
+    booked_at is not some(at) or at <= start, "booked_at can't be after start"
 
 type FaultKind = weather | equipment | link
 
@@ -117,6 +120,7 @@ fn Document.ordered_passes(self, station_ids: Map<Text, Int>) -> List<Pass> {
     end: entry.end,
     bytes_per_second: entry.bytes_per_second,
     has_uplink: entry.uplink,
+    booked_at: entry.booked_at,
   })
 
   passes.sorted_by(pass => (pass.start, not pass.has_uplink))

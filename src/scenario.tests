@@ -10,7 +10,7 @@ const valid = `
     "passes": [
       {"station": "north", "start": 50, "end": 60, "bytes_per_second": 1},
       {"station": "south", "start": 50, "end": 70, "bytes_per_second": 2, "uplink": true},
-      {"station": "north", "start": 10, "end": 20, "bytes_per_second": 3}],
+      {"station": "north", "start": 10, "end": 20, "bytes_per_second": 3, "booked_at": 4}],
     "faults": [{"station": "south", "kind": "weather", "start": 0, "end": 55, "loss_percent": 40}]
   }
   `
@@ -33,7 +33,7 @@ test "every field is read, and passes are put in order" {
       ],
       sites: [Site { name: "north" }, Site { name: "south", delay: 7, jitter: 8 }],
       passes: [
-        Pass { station: 0, start: 10, end: 20, bytes_per_second: 3 },
+        Pass { station: 0, start: 10, end: 20, bytes_per_second: 3, booked_at: 4 },
         Pass { station: 1, start: 50, end: 70, bytes_per_second: 2, has_uplink: true },
         Pass { station: 0, start: 50, end: 60, bytes_per_second: 1 },
       ],
@@ -83,6 +83,14 @@ test "mistakes are named" {
   expect complaint(`"loss_percent": 9`, `"loss_percent": 100`)
     == `"stations[1].loss_percent": must be 0 to 99`
   expect complaint("uplink", "uplnk").contains("uplnk")
+}
+
+test "a pass can be booked at any time from 0 to its start" {
+  booked = `"booked_at": 4`
+  expect complaint(booked, each(`"booked_at": 0`, `"booked_at": 10`)) == "accepted"
+  expect complaint(booked, `"booked_at": 11`) == `"passes[2]": booked_at can't be after start`
+  wrong = each("-1", "4000000001", "1.5", `"soon"`)
+  expect complaint(booked, "\"booked_at\": {wrong}").contains("passes[2].booked_at")
 }
 
 test "reserves that clash, or don't fit, are refused" {

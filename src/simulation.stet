@@ -34,6 +34,7 @@ pub data Contact {
 pub fn Contact.sent(self) -> List<Run> { @stretches.flat_map(stretch => stretch.runs) }
 
 pub type Event =
+  | booked(PassId)
   | recorded(file: FileId, Intake)
   | planned(plan: Frozen<Plan>, overdue: List<PassId>)
   | contact(Contact)
@@ -56,6 +57,7 @@ type Message = command(Frozen<Command>) | report(Frozen<Report>) | acknowledgmen
 data LateUplink { pass: PassId, command: Command, opening: Burst }
 
 type Action =
+  | book(PassId)
   | record(FileId)
   | close(PassId)
   | send_report(PassId)
@@ -65,13 +67,14 @@ type Action =
   | get_through(Frozen<LateUplink>)
   | open(PassId)
 
-// Within one second, news travels before plans are made, and plans and late commands come before
-// passes open.
+// Within one second, bookings come first, news travels before plans are made, and plans and late
+// commands come before passes open.
 table phase(action: Action) -> Int {
-  :record(_) or :close(_) or :send_report(_) or :deliver(_, _) => 0
-  :revise(_) or :send_command(_, _) => 1
-  :get_through(_)                   => 2
-  :open(_)                          => 3
+  :book(_)                          => 0
+  :record(_) or :close(_) or :send_report(_) or :deliver(_, _) => 1
+  :revise(_) or :send_command(_, _) => 2
+  :get_through(_)                   => 3
+  :open(_)                          => 4
 }
 
 data Scheduled { at: Int, sequence: Int, action: Action }
@@ -251,6 +254,7 @@ fn World.new(scenario: Scenario, seed: Int) -> World {
 
   for file, log in mission.files { world.schedule(log.recorded_at, :record(file)) }
   for pass, window in mission.passes {
+    if window.booked_at is some(at) { world.schedule(at, :book(pass)) }
     if planner.send_times(mission, pass).first() is some(at) { world.schedule(at, :revise(pass)) }
     world.schedule(window.start, :open(pass))
     world.schedule(window.end, :close(pass))
@@ -275,6 +279,7 @@ fn World.perform(edit self, action: Action) {
   }
 
   match action {
+    :book(pass) => @note(:booked(pass))
     :record(file) => @record(file)
     :revise(pass) => @revise(pass)
     :send_command(pass, command) => @send(pass, :command(command))

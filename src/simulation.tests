@@ -131,7 +131,7 @@ test "each recorded portion is always aboard or archived, with its own bytes" {
           expect archived.has(portion) and scenario.mission.passes[contact.pass].has_uplink
           expect aboard.swap_remove(portion)
         }
-        :planned(_, _) => {}
+        :booked(_) | :planned(_, _) => {}
       }
 
       used = aboard.keys().sum(portion => scenario.logs[portion.file][portion.index].size)
@@ -288,7 +288,7 @@ test "an uplink frees all that was archived when its plan was made" {
           expect freed == owed[contact.pass].intersection(unfreed)
           unfreed = unfreed.difference(freed)
         }
-        :recorded(_, _) => {}
+        :booked(_) | :recorded(_, _) => {}
       }
     }
   }

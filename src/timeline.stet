@@ -1,4 +1,4 @@
-// Tells the story of a run: each log, plan, pass and report, in order.
+// Tells the story of a run: each booking, log, plan, pass and report, in order.
 import ./messages { Plan }
 import ./mission { FileId, Mission, PassId }
 import ./portions { Run }
@@ -12,6 +12,7 @@ pub fn lines(mission: Mission, journal: [Entry]) -> List<Text> {
   var output = List<Text>(), previous: Frozen<Plan>? = none
   for entry in journal {
     paragraph: List<Text> = match entry.event {
+      :booked(pass) => ["{pass_name(mission, pass)} is booked"]
       :recorded(file, intake) => recording_lines(mission, file, intake)
       :planned(plan, overdue) => plan_lines(mission, plan, replace(edit previous, plan), overdue)
       :contact(contact) => contact_lines(mission, contact)

@@ -1,3 +1,4 @@
+import ./mission { Pass }
 import ./network { Conditions, Fault }
 import ./samples { downlink, log_of, mission_of, uplink }
 import ./scenario { Scenario }
@@ -66,4 +67,25 @@ test "a plan that's overtaken on a slow link isn't said to be aboard" {
   story = lines(mission, simulation.run(scenario, 1).journal)
   expect story.filter(line => line.contains("uplink:")).map(line => "{line.trim()}")
     == ["uplink: plan 2 is aboard", "uplink: plan 1 got through, but a newer one is aboard"]
+}
+
+test "bookings come first in their second, in the order of their passes" {
+  passes = [
+    downlink(100),
+    Pass { ..downlink(115), booked_at: 115 },
+    Pass { ..downlink(200), booked_at: 0 },
+    Pass { ..downlink(300, station: 1), booked_at: 115 },
+  ]
+  mission = mission_of([log_of(1)], passes)
+  conditions = List.filled(2, Conditions {})
+  scenario = Scenario { mission, conditions, logs: [portions.zeros(10, 10)] }
+  expect lines(mission, simulation.run(scenario, 1).journal)[..7] == [
+    "  0s  pass 3 (near) is booked",
+    "  0s  log is recorded: 1 portion",
+    "100s  pass 1 (near) has no plan: 0 sent, 0 caught",
+    "115s  pass 2 (near) is booked",
+    "115s  pass 4 (far) is booked",
+    "115s  report of pass 1 (near): 0 portions archived",
+    "115s  pass 2 (near) has no plan: 0 sent, 0 caught",
+  ]
 }
