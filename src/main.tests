@@ -192,6 +192,10 @@ test "reserves that can't be kept exit with 2" with scenarios {
   })
 }
 
+test "runs with bookings" with scenarios {
+  with_golden(() => expect_golden("booked_as_it_opens", 0))
+}
+
 test "a pass that's booked after it opens exits with 2" with scenarios {
   with_golden(() => {
     expect run_command("booked_after_start.json")

@@ -49,6 +49,8 @@ pub fn LogFile.is_in_time(self, stored_at: Int) -> Bool {
   stored_at <= deadline
 }
 
+pub fn Pass.is_known(self, now: Int) -> Bool { @booked_at is not some(at) or at <= now }
+
 pub fn Site.longest_delay(self) -> Int { @delay + @jitter }
 
 pub fn Mission.site_of(self, pass: PassId) -> read Site { @sites[@passes[pass].station] }
@@ -82,7 +84,7 @@ pub fn Mission.cutoff(self, pass: PassId) -> Int {
 
 // Whether instructions that leave the planner now can go up when this pass opens.
 pub fn Mission.can_instruct(self, pass: PassId, now: Int) -> Bool {
-  @passes[pass].has_uplink and now <= @cutoff(pass)
+  @passes[pass].has_uplink and @passes[pass].is_known(now) and now <= @cutoff(pass)
 }
 
 // The time by which a pass's report reaches the planner, unless it's lost.

@@ -61,10 +61,12 @@ spec fn Planner.needs(self, portion: Portion, carrier: PassId, now: Int) -> Bool
 pub fn Planner.new(mission: Mission) -> Planner { Planner { mission } }
 
 // When to send a pass its command. The plan is made at the first of these times, which is late so
-// that it can use the most reports. There are none if the pass can't be given instructions.
+// that it can use the most reports. None comes before the pass is booked. There are none at all if
+// the pass can't be given instructions by then, since no plan may depend on a command that's late.
 pub fn send_times(mission: Mission, pass: PassId) -> List<Int> {
-  if not mission.can_instruct(pass, 0) { return [] }
-  send_leads.map(lead => max(mission.cutoff(pass) - lead, 0))  // The run begins at 0.
+  earliest = mission.passes[pass].booked_at else 0  // The run begins at 0.
+  if not mission.can_instruct(pass, earliest) { return [] }
+  send_leads.map(lead => max(mission.cutoff(pass) - lead, earliest))
 }
 
 // Stores a report's frames, and returns the portions that were new, or none if it's a repeat.

@@ -39,6 +39,21 @@ test "there's no plan for a pass that has no uplink, or that it couldn't reach" 
   expect planner.revise(3, 50)?.plan.assignments == [[], [], [], [run(0, 0, 1)]]
 }
 
+test "sends that would come before a booking are at the booking, unless that's too late" {
+  // A command takes 200 to 250 seconds, so the last moment that's sure to be in time is 750.
+  (booked_at, expected): (Int, List<Int>) = each(
+    (720, [720, 735, 750]),
+    (721, [721, 735, 750]),
+    (740, [740, 740, 750]),
+    (750, [750, 750, 750]),
+    (751, []),
+    (1000, []),
+  )
+  mission = mission_of([log_of(1)], [Pass { ..uplink(1000, station: 1), booked_at }])
+  expect send_times(mission, 0) == expected
+  expect Planner(mission).revise(0, booked_at - 1) is none
+}
+
 test "a portion that a station missed moves to a later pass" {
   var planner = started([uplink(100), uplink(1000, station: 1)])
   expect planner.hear_report(report(0, 1, [run(0, 1, 1)]), 115) == [Portion { file: 0, index: 1 }]

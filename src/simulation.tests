@@ -94,6 +94,19 @@ test "a command that reaches the station after its pass opens isn't tried" {
   expect world.satellite.status().plan is none
 }
 
+test "an uplink that's booked too late for its command gets no plan, but can follow another's" {
+  // The far station's command would have to leave by 350. The second plan is made at 465.
+  passes = [
+    Pass { ..uplink(100), end: 101 },
+    uplink(500),
+    Pass { ..uplink(600, station: 1), booked_at: each(351, 400, 401, 465) },
+  ]
+  outcome = four_portions(passes, [])
+  expect outcome.journal.count(entry => entry.event is :planned(_, _)) == 2
+  expect outcome.contacts()[2].uplink == :no_command
+  expect outcome.indexes_sent() == [[], [0, 1], [2, 3]]
+}
+
 test "a log that makes way for others goes in an idle pass, and is freed before the recorder fills" {
   files = [
     LogFile { ..log_of(1), priority: 1 },  // This one makes way.
