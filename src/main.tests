@@ -193,7 +193,16 @@ test "reserves that can't be kept exit with 2" with scenarios {
 }
 
 test "runs with bookings" with scenarios {
-  with_golden(() => expect_golden("booked_as_it_opens", 0))
+  (name, exit_code) = each(
+    ("booked_between_plans", 0),
+    ("bookings_in_one_second", 0),
+    ("booked_after_storm", 0),
+    ("booked_last_send", 0),
+    ("booked_link_cut", 1),
+    ("booked_on_slow_link", 0),
+    ("booked_as_it_opens", 0),
+  )
+  with_golden(() => expect_golden(name, exit_code))
 }
 
 test "a pass that's booked after it opens exits with 2" with scenarios {

@@ -121,7 +121,7 @@ pub fn Planner.hear_report(edit self, report: Report, now: Int) -> List<Portion>
   stored
 }
 
-// Plans every pass from `carrier` on. Returns none if that pass couldn't take the plan up.
+// Plans every known pass from `carrier` on. Returns none if that pass couldn't take the plan up.
 pub fn Planner.revise(edit self, carrier: PassId, now: Int) -> Command? {
   require 0 <= carrier < @mission.passes.size
   claim identical(@archive, old @archive)
@@ -145,7 +145,7 @@ pub fn Planner.revise(edit self, carrier: PassId, now: Int) -> Command? {
     every portion: Portion {
       match schedule.times_assigned(command.plan.assignments, portion) {
         0 => not (old self).needs(portion, carrier, now)
-          or schedule.has_no_room(@mission, carrier, command.plan.assignments, portion.file)
+          or schedule.has_no_room(@mission, carrier, now, command.plan.assignments, portion.file)
         1 => (old self).needs(portion, carrier, now)
         else => false
       }
@@ -154,7 +154,7 @@ pub fn Planner.revise(edit self, carrier: PassId, now: Int) -> Command? {
 
   claim if result is some(command) {
     every pass, runs in command.plan.assignments {
-      every run in runs { schedule.can_carry(@mission, carrier, pass, run.file) }
+      every run in runs { schedule.can_carry(@mission, carrier, now, pass, run.file) }
     }
   }
 
@@ -168,7 +168,7 @@ pub fn Planner.revise(edit self, carrier: PassId, now: Int) -> Command? {
   }
 
   if not @mission.can_instruct(carrier, now) { return none }
-  assignments = schedule.assign(@mission, carrier, @wanted(carrier, now))
+  assignments = schedule.assign(@mission, carrier, now, @wanted(carrier, now))
   plan = Frozen.of(Plan {
     number: @history.size + 1,
     made_at: now,

@@ -19,23 +19,32 @@ spec fn is_full(mission: Mission, pass: Int, runs: [Run]) -> Bool {
     > (window.end - window.start) * window.bytes_per_second
 }
 
-// The pass isn't before the first that's allowed, and the file is recorded by the time that it
-// opens.
-pub spec fn can_carry(mission: Mission, first_pass: PassId, pass: PassId, file: FileId) -> Bool {
+// The pass isn't before the first that's allowed or booked after `now`, and the file is recorded by
+// the time that it opens.
+pub spec fn can_carry(
+  mission: Mission,
+  first_pass: PassId,
+  now: Int,
+  pass: PassId,
+  file: FileId,
+) -> Bool {
   window = mission.passes.get(pass) else return false
   log = mission.files.get(file) else return false
-  pass >= first_pass and log.recorded_at <= window.start
+  pass >= first_pass
+    and not (window.booked_at is some(at) and now < at)
+    and log.recorded_at <= window.start
 }
 
 // Every pass that could carry the file is full.
 pub spec fn has_no_room(
   mission: Mission,
   first_pass: PassId,
+  now: Int,
   assignments: [List<Run>],
   file: FileId,
 ) -> Bool {
   every pass in 0..mission.passes.size {
-    not can_carry(mission, first_pass, pass, file)
+    not can_carry(mission, first_pass, now, pass, file)
       or (assignments.get(pass) is some(runs) and is_full(mission, pass, runs))
   }
 }
@@ -56,15 +65,20 @@ pub spec fn is_filed(by_file: [List<Run>]) -> Bool {
   }
 }
 
-// Returns the runs that each of the mission's passes should send, using none before `first_pass`.
-// `wanted` has the runs of each file.
-pub fn assign(mission: Mission, first_pass: PassId, wanted: [List<Run>]) -> List<List<Run>> {
+// Returns the runs that each of the mission's passes should send, using none before `first_pass`,
+// and none that's booked after `now`. `wanted` has the runs of each file.
+pub fn assign(
+  mission: Mission,
+  first_pass: PassId,
+  now: Int,
+  wanted: [List<Run>],
+) -> List<List<Run>> {
   proved require wanted.size == mission.files.size and is_filed(wanted)
   claim result.size == mission.passes.size
   claim every pass, runs in result { fits(mission, pass, runs) }
   claim every pass, runs in result { pass >= first_pass or runs.is_empty() }
   claim every pass, runs in result {
-    every run in runs { can_carry(mission, first_pass, pass, run.file) }
+    every run in runs { can_carry(mission, first_pass, now, pass, run.file) }
   }
 
   // It assigns nothing but what's wanted, and all of that unless there's no room.
@@ -74,17 +88,17 @@ pub fn assign(mission: Mission, first_pass: PassId, wanted: [List<Run>]) -> List
 
   claim every portion: Portion {
     times_assigned(result, portion) == times_listed(wanted, portion)
-      or has_no_room(mission, first_pass, result, portion.file)
+      or has_no_room(mission, first_pass, now, result, portion.file)
   }
 
   counts = wanted.map(runs => Size(portions.total(runs)))
-  requests = ranked_requests(mission, first_pass, counts)
+  requests = ranked_requests(mission, first_pass, now, counts)
   slots = List.filled_by(mission.passes.size, pass => mission.slots(pass))
   var waiting = wanted.map(runs => runs.reversed()), assignments = List<List<Run>>()
   loads = booking.share_out(requests, counts, slots)
   prove every pass, load in loads {
     every rank, _ in load.shares {
-      0 <= rank < requests.size and can_carry(mission, first_pass, pass, requests[rank].file)
+      0 <= rank < requests.size and can_carry(mission, first_pass, now, pass, requests[rank].file)
     }
   }
 
@@ -96,7 +110,7 @@ pub fn assign(mission: Mission, first_pass: PassId, wanted: [List<Run>]) -> List
 
     invariant every done, runs in assignments {
       (done >= first_pass or runs.is_empty())
-        and every run in runs { can_carry(mission, first_pass, done, run.file) }
+        and every run in runs { can_carry(mission, first_pass, now, done, run.file) }
     }
 
     invariant every portion: Portion {
@@ -119,7 +133,12 @@ pub fn assign(mission: Mission, first_pass: PassId, wanted: [List<Run>]) -> List
 // Within a priority, deadlines that can be met come first. Data that will be late then competes
 // like data that has no deadline, so that missing one doesn't leave an important file aboard for
 // good.
-fn ranked_requests(mission: Mission, first_pass: PassId, counts: [Size]) -> List<Request> {
+fn ranked_requests(
+  mission: Mission,
+  first_pass: PassId,
+  now: Int,
+  counts: [Size],
+) -> List<Request> {
   claim every j in 0..result.size {
     every i in 0..j { outranks(mission, result[i], result[j]) }
   }
@@ -128,13 +147,13 @@ fn ranked_requests(mission: Mission, first_pass: PassId, counts: [Size]) -> List
 
   // A file that wants anything asks for every pass that can carry it, and for no other.
   claim every request in result {
-    every pass in request.passes { can_carry(mission, first_pass, pass, request.file) }
+    every pass in request.passes { can_carry(mission, first_pass, now, pass, request.file) }
   }
 
   claim every file in 0..mission.files.size {
     every pass in 0..mission.passes.size {
       counts.get(file) == 0
-        or not can_carry(mission, first_pass, pass, file)
+        or not can_carry(mission, first_pass, now, pass, file)
         or is_requested(result, file, pass)
     }
   }
@@ -155,17 +174,17 @@ fn ranked_requests(mission: Mission, first_pass: PassId, counts: [Size]) -> List
 
     invariant is_by_file(urgent) and is_by_file(unhurried)
     invariant every request in urgent {
-      every pass in request.passes { can_carry(mission, first_pass, pass, request.file) }
+      every pass in request.passes { can_carry(mission, first_pass, now, pass, request.file) }
     }
 
     invariant every request in unhurried {
-      every pass in request.passes { can_carry(mission, first_pass, pass, request.file) }
+      every pass in request.passes { can_carry(mission, first_pass, now, pass, request.file) }
     }
 
     invariant every done in 0..file {
       every pass in 0..mission.passes.size {
         counts.get(done) == 0
-          or not can_carry(mission, first_pass, pass, done)
+          or not can_carry(mission, first_pass, now, pass, done)
           or is_requested(urgent, done, pass)
           or is_requested(unhurried, done, pass)
       }
@@ -176,10 +195,11 @@ fn ranked_requests(mission: Mission, first_pass: PassId, counts: [Size]) -> List
     for pass in first_pass..mission.passes.size {
       invariant every each in in_time { deadline_met(mission, file, each) is not none }
       invariant every each in 0..pass {
-        not can_carry(mission, first_pass, each, file) or in_time.has(each) or others.has(each)
+        not can_carry(mission, first_pass, now, each, file) or in_time.has(each) or others.has(each)
       }
 
-      if mission.passes[pass].start < log.recorded_at { continue }
+      window = mission.passes[pass]
+      if not window.is_known(now) or window.start < log.recorded_at { continue }
       meets_deadline = log.deadline is not none and log.is_in_time(mission.report_due(pass))
       if meets_deadline { in_time.push(pass) } else { others.push(pass) }
     }

@@ -1,11 +1,11 @@
 import ./mission { LogFile, Pass }
 import ./samples { downlink, log_of, mission_of, run }
 
-fn assign_all(mission: Mission, first_pass: PassId = 0) -> List<List<Run>> {
+fn assign_all(mission: Mission, first_pass: PassId = 0, now: Int = 0) -> List<List<Run>> {
   wanted = List<List<Run>>.filled_by(mission.files.size, file => [
     run(file, 0, mission.portion_count(file)),
   ])
-  assign(mission, first_pass, wanted)
+  assign(mission, first_pass, now, wanted)
 }
 
 test "a file is spread over the passes from the first that's allowed" {
@@ -15,7 +15,7 @@ test "a file is spread over the passes from the first that's allowed" {
 
 test "only the gaps in a file are assigned" {
   mission = mission_of([log_of(9)], [downlink(100), downlink(200)])
-  expect assign(mission, 0, [[run(0, 1, 1), run(0, 5, 2)]])
+  expect assign(mission, 0, 0, [[run(0, 1, 1), run(0, 5, 2)]])
     == [[run(0, 1, 1), run(0, 5, 1)], [run(0, 6, 1)]]
 }
 
@@ -41,6 +41,13 @@ test "within a priority, the earliest deadline that can be met goes first, and t
 test "a file isn't assigned to a pass that opens before it's recorded" {
   mission = mission_of([LogFile { ..log_of(1), recorded_at: 200 }], [downlink(199), downlink(200)])
   expect assign_all(mission) == [[], [run(0, 0, 1)]]
+}
+
+test "a pass gets work from the second that it's booked, and until then meets no deadline" {
+  files = [log_of(2), LogFile { ..log_of(2), deadline: 215 }]
+  passes = [downlink(100, station: 1), Pass { ..downlink(200), booked_at: 50 }]
+  expect assign_all(mission_of(files, passes), now: 49) == [[run(0, 0, 2)], []]
+  expect assign_all(mission_of(files, passes), now: 50) == [[run(0, 0, 2)], [run(1, 0, 2)]]
 }
 
 test "an urgent file skips an earlier pass whose report would be late" {
