@@ -13,6 +13,8 @@ pub fn Audit.check(edit self, plan: Plan) {
   expect plan.number == @plans.size + 1
   expect @mission.passes[plan.carrier].has_uplink
   expect plan.made_at + @slowest(plan.carrier) <= @mission.passes[plan.carrier].start
+  usual_time = @mission.passes[plan.carrier].start - @slowest(plan.carrier) - 30
+  expect plan.made_at == max(usual_time, @known_from(plan.carrier))
   expect Set.of(plan.reserves) == Set.of(@latest_reserves(plan.made_at))
   expect Set.of(plan.reserves).size == plan.reserves.size
 
@@ -59,6 +61,7 @@ fn Audit.needed(self, carrier: PassId, now: Int) -> Set<Portion> {
   }
 
   for pass in 0..carrier {
+    if now < @known_from(pass) { continue }
     if @reports.any(report => report.pass == pass) or now > @report_due(pass) { continue }
     plan = @plans.last_where(each => each.carrier <= pass and not @has_missed(each)) else continue
     settled.extend(listed(plan.assignments[pass]))
@@ -107,8 +110,12 @@ fn Audit.standing(self, file: FileId, pass: PassId) -> (Int, Int, FileId) {
 }
 
 fn Audit.can_carry(self, plan: Plan, pass: PassId, file: FileId) -> Bool {
-  pass >= plan.carrier and @mission.files[file].recorded_at <= @mission.passes[pass].start
+  pass >= plan.carrier
+    and @known_from(pass) <= plan.made_at
+    and @mission.files[file].recorded_at <= @mission.passes[pass].start
 }
+
+fn Audit.known_from(self, pass: PassId) -> Int { @mission.passes[pass].booked_at else 0 }
 
 fn Audit.room(self, plan: Plan, pass: PassId) -> Int {
   window = @mission.passes[pass]

@@ -113,13 +113,35 @@ pub fn reserved_scenario(seed: Int) -> Scenario {
   scenario
 }
 
-pub type Kind = random | patchy | reserved
+// A scenario with reserves in which half the passes are booked: at any time, as they open, or
+// around the times that their commands are sent.
+pub fn booked_scenario(seed: Int) -> Scenario {
+  var scenario = reserved_scenario(seed), rng = random.new(seed ^ 0xb00c), passes = List<Pass>()
+  for pass in scenario.mission.passes {
+    site = scenario.mission.sites[pass.station]
+    lead = site.delay + site.jitter + 15 * rng.below(3) + rng.below(3) - 1
+    times: List<Int> = [
+      rng.below(pass.start + 1),
+      pass.start,
+      (pass.start - lead).clamp(0, pass.start),
+    ]
+    passes.push(
+      if rng.chance(0.5) { Pass { ..pass, booked_at: times[rng.below(3)] } } else { pass }
+    )
+  }
+
+  scenario.mission = Mission { ..scenario.mission, passes }
+  scenario
+}
+
+pub type Kind = random | patchy | reserved | booked
 
 pub fn Kind.scenario(self, seed: Int) -> Scenario {
   match self {
     :random => random_scenario(seed)
     :patchy => patchy_scenario(seed)
     :reserved => reserved_scenario(seed)
+    :booked => booked_scenario(seed)
   }
 }
 

@@ -3,7 +3,7 @@ import ./audit { Audit }
 import ./mission { LogFile, Pass }
 import ./network { Conditions, Fault }
 import ./replay
-import ./samples { Kind, downlink, log_of, mission_of, random_scenario, uplink }
+import ./samples { Kind, booked_scenario, downlink, log_of, mission_of, random_scenario, uplink }
 
 fn Outcome.contacts(self) -> List<Contact> {
   @journal.filter_map(entry => if entry.event is :contact(contact) { contact } else { none })
@@ -186,8 +186,34 @@ test "each plan has all that's known to be unreceived, as far as there's room, a
     carriers = audited(scenario, seed).plans.map(plan => plan.carrier)
     for pass, window in scenario.mission.passes {
       site = scenario.mission.sites[window.station]
-      is_reachable = window.has_uplink and site.delay + site.jitter <= window.start
+      surely_there_at = (window.booked_at else 0) + site.delay + site.jitter
+      is_reachable = window.has_uplink and surely_there_at <= window.start
       expect carriers.count(carrier => carrier == pass) == if is_reachable { 1 } else { 0 }
+    }
+  }
+}
+
+fn Outcome.plans_before(self, time: Int) -> List<Plan> {
+  @journal.filter_map(entry => {
+    if entry.event is :planned(plan, _) and entry.at < time { plan.value } else { none }
+  })
+}
+
+test "until a pass is booked, the plans are those of a run that doesn't have it" {
+  for seed in 0..300 {
+    scenario = booked_scenario(seed)
+    outcome = run(scenario, seed)
+    for extra, window in scenario.mission.passes {
+      booked_at = window.booked_at else continue
+      passes = scenario.mission.passes[..extra] + scenario.mission.passes[extra + 1..]
+      without = Scenario { ..scenario, mission: Mission { ..scenario.mission, passes } }
+      var expected = run(without, seed).plans_before(booked_at)
+      for edit plan in expected {
+        plan.assignments.insert(extra, [])
+        if plan.carrier >= extra { plan.carrier += 1 }
+      }
+
+      expect outcome.plans_before(booked_at) == expected
     }
   }
 }
@@ -239,7 +265,7 @@ test "a report has the last status that its station heard" {
 }
 
 test "each pass goes as a second-by-second model says" {
-  kind = each(Kind.patchy, Kind.reserved)
+  kind = each(Kind.patchy, Kind.reserved, Kind.booked)
   for seed in 0..1000 {
     scenario = kind.scenario(seed)
     var world = World(scenario, seed)
@@ -308,8 +334,9 @@ test "an uplink frees all that was archived when its plan was made" {
 }
 
 test "with no faults, every plan arrives, and no portion is sent twice" {
+  kind = each(Kind.random, Kind.booked)
   for seed in 0..1000 {
-    scenario = Scenario { ..random_scenario(seed), conditions: List.filled(3, Conditions {}) }
+    scenario = Scenario { ..kind.scenario(seed), conditions: List.filled(3, Conditions {}) }
     outcome = run(scenario, seed)
     contacts = outcome.contacts()
     for entry in outcome.journal {
