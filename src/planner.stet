@@ -3,7 +3,7 @@
 import ./archive { Archive }
 import ./issued { Issued }
 import ./messages { Command, Plan, Report }
-import ./mission { Mission, PassId }
+import ./mission { Mission, PassId, Seconds }
 import ./portions { Portion, Run }
 import ./reserves
 import ./schedule
@@ -30,6 +30,20 @@ pub spec fn fits_every_window(mission: Mission, plan: Plan) -> Bool {
   every pass, runs in plan.assignments { schedule.fits(mission, pass, runs) }
 }
 
+// The pass is in the mission, and was known from the start or is booked by this time.
+spec fn is_booked(mission: Mission, pass: PassId, time: Int) -> Bool {
+  window = mission.passes.get(pass) else return false
+  (window.booked_at else time) <= time
+}
+
+// The pass that takes the plan up was booked by the time that it was made, as was each that has
+// work.
+spec fn uses_only_booked(mission: Mission, plan: Plan) -> Bool {
+  is_booked(mission, plan.carrier, plan.made_at) and every pass, runs in plan.assignments {
+    runs.is_empty() or is_booked(mission, pass, plan.made_at)
+  }
+}
+
 pub type Planner {
   mission: Mission,
   pub readonly archive: Archive = Archive.new(),
@@ -37,6 +51,7 @@ pub type Planner {
   reported: Set<PassId> = Set(),
   overflowed: Set<Run> = Set(),
 }
+  claim every entry in @history { uses_only_booked(@mission, entry.plan) }
 
 // The planner has no reason yet to doubt that this pass is bringing the portion down.
 spec fn Planner.expects(self, portion: Portion, pass: PassId, now: Int) -> Bool {
@@ -64,6 +79,14 @@ pub fn Planner.new(mission: Mission) -> Planner { Planner { mission } }
 // that it can use the most reports. None comes before the pass is booked. There are none at all if
 // the pass can't be given instructions by then, since no plan may depend on a command that's late.
 pub fn send_times(mission: Mission, pass: PassId) -> List<Int> {
+  require 0 <= pass < mission.passes.size
+  claim every at in result {
+    is_booked(mission, pass, at) and mission.can_instruct(pass, at)
+  }
+
+  // An uplink goes without a plan only if there's no second at which it could be given one.
+  claim every at: Seconds { not result.is_empty() or not mission.can_instruct(pass, at) }
+
   earliest = mission.passes[pass].booked_at else 0  // The run begins at 0.
   if not mission.can_instruct(pass, earliest) { return [] }
   send_leads.map(lead => max(mission.cutoff(pass) - lead, earliest))
@@ -133,6 +156,16 @@ pub fn Planner.revise(edit self, carrier: PassId, now: Int) -> Command? {
       and command.plan.made_at == now
       and command.plan.carrier == carrier
       and every receipt in command.receipts { @archive.portions.has(receipt.portion()) }
+  }
+
+  // It neither uses nor counts on a pass that's still to be booked, unless time has gone backward.
+  claim if result is some(command) { uses_only_booked(@mission, command.plan) }
+  claim if (old @history).all(entry => entry.plan.made_at <= now) {
+    every pass in 0..carrier {
+      every portion: Portion {
+        not (old self).expects(portion, pass, now) or is_booked(@mission, pass, now)
+      }
+    }
   }
 
   // It has the orders that have been given, and none that's still to come.
