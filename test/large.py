@@ -50,3 +50,12 @@ report = report_of({**scenario, "reserves": [room] + orders})
 important = sum(file["priority"] == 4 for file in scenario["files"])
 assert f"archived: {important * 2000:,} portions" in report, report[-900:]
 assert report.count("turned away:") == 2 * (FILES - important)  # In the timeline and the summary.
+
+# Each pass is booked 20 gaps ahead, apart from every tenth, which is booked as it opens.
+passes = [
+    {**window, "booked_at": max(window["start"] - (20 * GAP if n % 10 else 0), 0)}
+    for n, window in enumerate(scenario["passes"])
+]
+report = report_of({**scenario, "passes": passes})
+assert report.count(" is booked\n") == PASSES
+assert "archived: 1,000,000 portions" in report, report[-300:]
