@@ -43,13 +43,21 @@ Without them, 7 of the 9 important portions are lost. With them none is, and 5 r
              2         9        9     0             0            0     0         600
              0        16       11     0             0            5     0         700
 
+## Booking a pass at short notice
+
+A pass with `booked_at` is unknown to the planner until that second, and earlier plans share out the data as if it weren't there.
+
+    {"station": "south", "start": 300, "end": 310, "bytes_per_second": 4, "uplink": true, "booked_at": 150}
+
+An uplink's plan is made and sent at the usual times, or at the booking for any that would come before it. **Book an uplink at least its station's `delay` plus `jitter` before it opens.** Any later, a command isn't sure to arrive first, so it gets no plan. Like a pass with no uplink, it then has work only if another uplink's plan is made at or after the booking, and goes up in time.
+
 ## The nodes
 
 - **The planner** (src/planner.stet) archives what the stations report. For each uplink it makes a new plan, nearly as late as the link allows, and sends it with the latest reserves and with receipts for what's archived. It plans a portion again when a report shows that it was missed, or that its plan never arrived, or when the report is overdue. Priority decides who gets room in a pass.
 - **A station** (src/station.stet) tries its command in each second of a pass until it gets through, 900 times at most. It drops damaged frames, and repeats its report, which carries the data, until the planner acknowledges it.
 - **The satellite** (src/satellite.stet) follows the newest plan that it has heard, keeps to its reserves, and frees the portions that it has receipts for. A plan that arrives partway through its pass gets the slots that haven't begun.
 
-They know the schedule but not the faults, and talk only through src/network.stet, which src/simulation.stet drives. Sending a portion again is a *retry* if every earlier try was lost, and a *duplicate* if a station already had it.
+They know the schedule, as far as it's booked, but not the faults, and talk only through src/network.stet, which src/simulation.stet drives. Sending a portion again is a *retry* if every earlier try was lost, and a *duplicate* if a station already had it.
 
 ## A scenario
 
@@ -61,7 +69,7 @@ It's a JSON object like examples/storm.json. Times are whole seconds from the st
 | `recorder_bytes` | The room aboard. |
 | `files` | `name`, [`bytes`], [`priority`, higher first], [`recorded_at`], [`deadline`]. A file is read from the `--logs` folder, unless it has `bytes`, which makes it that many zeros. |
 | `stations` | `name`, and its link to the planner: [`delay`], [`jitter`, the most that's added to it], [`loss_percent`, under 100], [`duplicate_percent`]. |
-| `passes` | `station`, `start`, `end`, `bytes_per_second`, [`uplink`, true if it can carry instructions]. |
+| `passes` | `station`, `start`, `end`, `bytes_per_second`, [`uplink`, true if it can carry instructions], [`booked_at`, when the planner learns of it, no later than `start`]. One without that is known from the start. |
 | [`faults`] | `station`, `start`, `end` and `kind`: `weather` garbles [`loss_percent`] of the radio traffic, or all of it; `equipment` silences the radio; `link` cuts the station off from the planner. |
 | [`reserves`] | `priority`, `bytes`, [`ordered_at`, when the planner is given it as an order]. One without that is in force from the start. No two may have the same priority and time, and the latest ones may never add up to more than `recorder_bytes`. |
 
@@ -79,11 +87,12 @@ The proofs cover every run and call that finishes. That none panics or goes on f
 | 4. The recorder | It never holds more than the scenario's `recorder_bytes`. A new log pushes out nothing, and is cut short only as rule 10 requires. | |
 | 5. Assembled files | In any run, every archived portion has the bytes that were recorded, so a file that's called complete assembles to the original. This is for the simulated weather, which changes one byte of a frame. A CRC-32 can miss worse damage. | Reading the logs, cutting them into the right number of portions, and saving the files. |
 | 6. No silent loss | After any run, each recorded portion is archived, aboard or noted as not kept. As a log is recorded, just those of its refused portions that would have fitted with no reserves are noted as turned away. The tally gives each portion the fate that the archive, the recorder and those notes bear out, and each file the time of its last arrival. | Printing the tally, the table by priority with its peaks, and the exit code. |
-| 7. Planning again | Each plan has every portion that's needed exactly once, unless all the passes that could carry it are full, and it has no other. A portion is needed unless it's archived, reported lost, or expected from an earlier pass whose report is neither in nor overdue. The planner takes in all of each new report, and forgets no loss. | That whatever a station catches reaches the planner in the end. |
+| 7. Planning again | Each plan has every portion that's needed exactly once, unless all the known passes that could carry it are full, and it has no other. A portion is needed unless it's archived, reported lost, or expected from an earlier pass whose report is neither in nor overdue. The planner takes in all of each new report, and forgets no loss. | That whatever a station catches reaches the planner in the end. |
 | 8. Commands | Apart from recording, the satellite changes only in one of an uplink's first 900 seconds, and never in one in which a fault stops all of that station's radio traffic. The tries never go past a second that's free of faults. | That a station makes all of its tries, that each has its own luck in partial weather, that a command acts just when its luck holds, and the order of events within that second. |
 | 9. A change of plan | In any run, no pass sends the same portion twice. When a pass changes plan, the slots that have begun stay as they were, and the rest get as much of the new list as fits in the window, without what's already sent or isn't aboard. | That the simulation changes the right pass, and only for the newest plan, and which status the station hears. The radio also checks each frame against the window as it runs. |
 | 10. Reserves | A log that keeps anything leaves free the unused parts of all the reserves in force for higher priorities, going by what's really aboard. It's cut short only at a portion that would take some of that room, or doesn't fit. Nothing is turned away unless a higher priority has a reserve. | That the status tells the planner what was turned away. |
 | 11. Orders | Each plan has just the latest reserve of each priority as of its own second. The satellite starts with the reserves that aren't orders, and once it has a plan keeps to just that plan's. They change only in a second in which a command can get through (rule 8), and never by an older command. | Just when a command acts, as in rule 8, and the time from which an order is said to be in force. |
+| 12. Bookings | No plan goes up in a pass, or gives it work, unless the pass is booked by the second that the plan is made. Nor does it expect data from a pass that's still to be booked, so long as plans are made in order of time. No time for sending a command is before its pass's booking. From that second, the pass's room counts for rule 7. | That plans are made in order of time, that the data is shared out just as if the pass weren't there, and just when a booked uplink's plan is made and sent. |
 
 It's also proved that no file is assigned to a pass that opens before it's recorded, and that files are ranked by priority, then by the earliest deadline that can be met, and then as they're listed. That the slots go by that rank, that no sharing would serve it better, and that no file waits needlessly beyond a pass with room, is only tested.
 
