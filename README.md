@@ -77,23 +77,35 @@ A run is held in memory. A month with 1,000 passes, 500 files and a million port
 
 ## What's proved, and what's tested
 
-The proofs cover every run and call that finishes. That none panics or goes on forever is only tested. The numbers are those of the rules in NOTES.md.
+The numbers are those of the rules in NOTES.md. Two limits apply to all of them:
+
+- The proofs are about runs that finish. That none panics or goes on forever is only tested.
+- "In any run" marks what's proved of the whole simulation. Most of the rest is proved of one step of one node, such as making a plan. That the simulation takes each step at the right time, for the right pass, and passes its result on, is only tested.
 
 | Rule | Proved | Only tested |
 |-|-|-|
-| 1. Freeing | In any run, whatever the network does, a portion leaves the recorder only when it's in the planner's archive, and it stays there. A command frees just the portions that it has receipts for. | That each command has all the receipts that the satellite lacks, so that room is freed. |
-| 2. Windows | No plan assigns a pass more than its window can carry. The satellite follows the newest plan that it has heard, and opens a pass with just what that assigns to it and is aboard. | That the simulation asks it for the right pass. The radio also checks each frame against the window as it runs. |
-| 3. Instructions | Every plan is made in time to reach an uplink at the link's longest delay, and gives no work to a pass before that uplink. In an earlier pass, the planner counts on the newest plan that goes up by then and that the satellite has named, or that it has had no sign of missing. | That each uplink that can be reached gets a plan, and that it's sent on time. |
-| 4. The recorder | It never holds more than the scenario's `recorder_bytes`. A new log pushes out nothing, and is cut short only as rule 10 requires. | |
-| 5. Assembled files | In any run, every archived portion has the bytes that were recorded, so a file that's called complete assembles to the original. This is for the simulated weather, which changes one byte of a frame. A CRC-32 can miss worse damage. | Reading the logs, cutting them into the right number of portions, and saving the files. |
-| 6. No silent loss | After any run, each recorded portion is archived, aboard or noted as not kept. As a log is recorded, just those of its refused portions that would have fitted with no reserves are noted as turned away. The tally gives each portion the fate that the archive, the recorder and those notes bear out, and each file the time of its last arrival. | Printing the tally, the table by priority with its peaks, and the exit code. |
-| 7. Planning again | Each plan has every portion that's needed exactly once, unless all the known passes that could carry it are full, and it has no other. A portion is needed unless it's archived, reported lost, or expected from an earlier pass whose report is neither in nor overdue. The planner takes in all of each new report, and forgets no loss. | That whatever a station catches reaches the planner in the end. |
-| 8. Commands | Apart from recording, the satellite changes only in one of an uplink's first 900 seconds, and never in one in which a fault stops all of that station's radio traffic. The tries never go past a second that's free of faults. | That a station makes all of its tries, that each has its own luck in partial weather, that a command acts just when its luck holds, and the order of events within that second. |
-| 9. A change of plan | In any run, no pass sends the same portion twice. When a pass changes plan, the slots that have begun stay as they were, and the rest get as much of the new list as fits in the window, without what's already sent or isn't aboard. | That the simulation changes the right pass, and only for the newest plan, and which status the station hears. The radio also checks each frame against the window as it runs. |
-| 10. Reserves | A log that keeps anything leaves free the unused parts of all the reserves in force for higher priorities, going by what's really aboard. It's cut short only at a portion that would take some of that room, or doesn't fit. Nothing is turned away unless a higher priority has a reserve. | That the status tells the planner what was turned away. |
-| 11. Orders | Each plan has just the latest reserve of each priority as of its own second. The satellite starts with the reserves that aren't orders, and once it has a plan keeps to just that plan's. They change only in a second in which a command can get through (rule 8), and never by an older command. | Just when a command acts, as in rule 8, and the time from which an order is said to be in force. |
-| 12. Bookings | No plan goes up in a pass, or gives it work, unless the pass is booked by the second that the plan is made. Nor does it expect data from a pass that's still to be booked, so long as plans are made in order of time. No time for sending a command is before its pass's booking. From that second, the pass's room counts for rule 7. | That plans are made in order of time, that the data is shared out just as if the pass weren't there, and just when a booked uplink's plan is made and sent. |
+| 1. Freeing | In any run, whatever the network does, a portion leaves the recorder only when it's in the planner's archive, which never loses it. A command frees just the portions that it has receipts for. | That each command has all the receipts that the satellite lacks, so that room is freed. |
+| 2. Windows | No plan assigns a pass more than its window can carry. The satellite follows the newest plan that it has heard, and its list for a pass is just what that plan assigns and is aboard. | That a pass opens with that list. The radio also checks each frame against the window as it runs. |
+| 3. Instructions | Every plan is made in time to reach an uplink at the link's longest delay, and gives no work to a pass before that uplink. For those earlier passes, the planner counts on the newest plan that goes up by then and that it doesn't take as missed. | That each uplink that can be reached gets a plan, and that it's sent on time. |
+| 4. The recorder | In any run, it never holds more than `recorder_bytes`. A new log pushes out nothing, and is cut short only as rule 10 requires. | |
+| 5. Assembled files | In any run, every archived portion has the bytes that were recorded, and a file that's called complete has all its portions, in order. This is for the simulated weather, which changes one byte of a frame. A CRC-32 can miss worse damage. | Reading the logs, cutting them into portions, and saving the files. |
+| 6. No silent loss | In any run, each portion ends up archived, aboard or noted as not kept. It's noted as turned away just when a reserve was all that kept it out. The final tally gives each portion its true fate, and each file the time of its last arrival. | Printing the tally, the table by priority with its peaks, and the exit code. |
+| 7. Planning again | A plan has each needed portion once, unless all the passes that it could use for it are full, and has no other. A portion is needed unless it's archived, the satellite has said that it wasn't kept, or it's expected from an earlier pass whose report is neither in nor overdue. The planner takes in all of each new report, and never forgets what wasn't kept. | That whatever a station catches reaches the planner in the end. |
+| 8. Commands | In any run, a command acts only in an uplink's first 900 seconds, and never while a fault stops all of that station's radio traffic. Its tries never go past a second that's free of faults. | That a command has to reach its station before the pass opens. That the station makes all its tries, each with its own luck in partial weather, and that the command acts at the first to get through. The order of events within that second. |
+| 9. A change of plan | A pass doesn't send the same portion twice, even if its plan changes. The slots that have begun stay as they were. The rest get as much of the new list as fits in the window, without what's already sent or isn't aboard. | That each pass is played just once, that only the newest plan changes it, and which status the station hears. |
+| 10. Reserves | A new log takes none of the unused room that's reserved for higher priorities. It's cut short only at a portion that would take some of that room, or doesn't fit. Nothing is turned away unless a higher priority has a reserve. | That the satellite tells the planner what wasn't kept. |
+| 11. Orders | A plan carries each priority's latest reserve as of the second that it's made. The satellite starts with the reserves that aren't orders, and then keeps to those of its plan. They change only in a second in which a command can get through (rule 8), and never by an older command. | The time from which the summary says that an order was in force. |
+| 12. Bookings | A plan that's made before a pass is booked doesn't go up in it or give it work. Nor does it expect data from it, so long as plans are made in order of time. From its booking, the pass's room counts for rule 7. No command is due to be sent before its pass is booked. | That plans are made in order of time, that the data is shared out just as if the pass weren't there, and just when a booked uplink's plan is made and sent. |
 
-It's also proved that no file is assigned to a pass that opens before it's recorded, and that files are ranked by priority, then by the earliest deadline that can be met, and then as they're listed. That the slots go by that rank, that no sharing would serve it better, and that no file waits needlessly beyond a pass with room, is only tested.
+Also proved:
 
-So are the network's delays and losses, reading and refusing scenarios, the counts of retries and duplicates, and the timeline, though it's proved that an uplink counts as delivered only if the satellite then follows its plan. The tests use examples, and generated runs with lost, late and repeated messages, in which a slow model (src/audit.tests) judges every plan, and another (src/replay.tests) plays the recorder and each pass second by second.
+- No file is assigned to a pass that opens before it's recorded.
+- Files are ranked by priority, then by deadline, and then as they're listed. A deadline counts only in passes that would report in time for it, but it does so even if they can't hold the whole file.
+- An uplink counts as delivered only if the satellite then follows its plan.
+
+Also only tested:
+
+- That slots go by that rank, that no sharing would serve it better, and that no file waits needlessly beyond a pass with room.
+- The network's delays and losses, reading and refusing scenarios, the counts of retries and duplicates, and the timeline.
+
+The tests use examples, and generated runs with lost, late and repeated messages. In those, a slow model (src/audit.tests) judges every plan, and another (src/replay.tests) plays the recorder and each pass second by second.
