@@ -41,3 +41,50 @@ These three were settled by an earlier ticket, and are here only to show what th
 - An important log that a full recorder refused is still planned. It took all of the only pass, which sent nothing, while the log that was aboard stayed there.
 - What's spoiled after the last plan stays aboard, even if a later pass is empty.
 - Windows may overlap, so a pass that's listed twice by mistake doubles its station's capacity, with no warning.
+
+## 2027-01-08, a second review, at acea902
+
+Four more bugs: one in the weather's losses, two of memory, and a lost file that takes a very odd name. I found no plan that breaks a rule, and no panic. The three bugs above are still open.
+
+### What I tried
+- 15,000 random scenarios, with and without jitter, each compared with itself after one change: another pass, another uplink, a higher rate, a faster link, or another order of listing. None without faults sent anything twice, and after faults a last clear uplink always got all of the data down.
+- Whether the weather and the links lose the share that they're given, over thousands of seeds.
+- Two dozen months of README.md's size, with other priorities, deadlines, rates and weather.
+- Real logs of 2 GB, one that's cut short while it's read, a write that fails partway, other ways to write `--logs` and `--out`, and logs that are named like the program's own files.
+
+### Bugs, worst first
+1. **The same weather loses more data if it's listed as consecutive faults.**
+
+       {"portion_bytes": 100, "recorder_bytes": 3000,
+        "files": [{"name": "a", "bytes": 3000}],
+        "stations": [{"name": "s"}],
+        "passes": [{"station": "s", "start": 10, "end": 11, "bytes_per_second": 5, "uplink": true},
+                   {"station": "s", "start": 70, "end": 670, "bytes_per_second": 5}],
+        "faults": [{"station": "s", "kind": "weather", "start": 60, "end": 720, "loss_percent": 30}]}
+
+   Over seeds 1 to 1,000, that lost 30.2% of the frames. Now list the fault minute by minute, as a weather record would: 60 to 120, 120 to 180, and so on, each at 30%. It should still lose 30%, since no faults overlap, every second has the same weather, and README.md says that weather garbles `loss_percent` of the traffic. It lost **37.3%**, with no warning. The error is small if frames are much shorter than faults. With frames of 1,000 bytes at 1,200 a second, it lost 30% when listed by the minute, but **44%** by the second.
+
+2. **Files that are given by `bytes` can take nearly their full size in memory, with no faults.** Take the scenario of the first review's bug 1, remove its fault, and give it 2,000 files with `"bytes": 1900000`. It should take a few megabytes: it has 4,000 portions and no real logs, and README.md gives 200 MB for a million. It took **3.2 GB**. One file with the same number of portions took 21 MB.
+
+3. **A large real log takes twice its size in memory.** In that scenario, again with no fault, use `"files": [{"name": "a"}]`, and a log of 2 GB in `--logs`. README.md says to allow "the size of any real logs", so it should take about 2 GB. It took **3.8 GB**. The same amount in 20 logs took 2.0 GB.
+
+4. **`--out` can silently drop a complete file that's named like one of its unfinished files.** That's unlikely, unless the logs come from the folder of a run that was killed.
+
+       {"portion_bytes": 10, "recorder_bytes": 1000,
+        "files": [{"name": ".a.af63dc4c8601ec8c.saving~", "bytes": 10}, {"name": "a", "bytes": 10}],
+        "stations": [{"name": "s"}],
+        "passes": [{"station": "s", "start": 100, "end": 110, "bytes_per_second": 4, "uplink": true}]}
+
+   With `--out got`, it should save both files, or refuse the name. It called both complete and exited with 0, but got/complete/ held only `a`.
+
+### For the owner to decide
+README.md and NOTES.md don't rule these out, but they could hurt a user. I saw each one.
+
+- **Should the most important log wait for the last pass of the month?** `flare` has priority 9 and no deadline, and two logs of priority 0 are due at 150s and 250s. Each fills a pass, and there are uplinks at 100s, 200s and 2,500,000s. `flare` gets the last one, so a storm there leaves it aboard. In a like case, the waiting log held room that cost another of priority 9 half of its portions.
+- **Should a change that has no effect leave the luck alone?** Add to examples/storm.json a new station, with a pass from 10s to 20s that sends nothing. With the same seed, flare.log has two late portions in place of one. So two runs with one seed don't show what an extra pass is worth. In random runs, buying a pass that sat idle even turned exit code 0 into 1.
+- **Should a link that's cut for 31 seconds cost a whole uplink?** The only uplink is at 10000s, with no delay, and its link is cut from 9970s to 10001s. All three copies of the command are lost, and nothing ever comes down, though the link was fine for hours before. A link that loses 50% cost 12% of uplinks.
+- **Should marking a pass as an uplink ever leave it idle?** Two passes open at 100s. The first that's listed is at a station with `delay` 500, which no command can reach, and the second is an uplink. With `"uplink": false` the first carries its half of the log. With `true` it carries nothing, and the log is incomplete.
+- **Should these likely slips be refused?** A file with `bytes` that's also in `--logs` is saved in complete/ as zeros, with exit code 0. A `deadline` before `recorded_at`, as when it's meant as a time allowed, just makes the file late.
+- **Should README.md's five seconds and 200 MB come with a range?** These months have the same counts of passes, files and portions:
+  - test/large.py's first, with 40% weather throughout in place of its faults, took 19s and 1.2 GB with `--summary`. Without that it took 1.6 GB, and printed 159 MB.
+  - One with no faults, 1,000 uplinks of 900 slots, and five priorities, in which all files are recorded at 0 and one is due every 5,200s, took 37s. With no deadlines it took 4s.
