@@ -1,7 +1,7 @@
 # Notes
 
 ## Open questions
-- **Should an uplink get a plan if it's booked too late for a command to be sure of reaching its station?** The ticket on bookings would make one at the booking, but rule 3 forbids that. Taken as: it gets no plan and no command, even if a lucky delay could have been in time. It still sends what another uplink's plan gives it.
+None.
 
 ## Rules that must always hold
 1. The satellite frees a portion only after learning that it's safely stored on the ground.
@@ -34,7 +34,7 @@
 - No portion is planned beyond a pass that has room for it, unless only the later pass meets its deadline. Passes are filled in the order that they open, however slow their links are.
 - Logs of the same second are recorded in the order that they're listed, and before an uplink in that second frees any room or changes any reserve.
 - A file can go in a pass only if it's recorded by the time that the pass opens.
-- The satellite starts with no plan, and sends nothing until one arrives. An uplink gets no plan if it opens before a message is sure to reach its station, when that's sent at its booking, or at time 0 if it has none.
+- The satellite starts with no plan, and sends nothing until one arrives. An uplink gets no plan if it opens before a message is sure to reach its station, when that's sent at its booking, or at time 0 if it has none. That's so even if a lucky delay could have been in time. It gets no command either, but still sends what another uplink's plan gives it.
 - A command is sent to its station 30, 15 and 0 seconds before the last moment that's sure to be in time, and its plan is made at the first of those times. Each that would come before the pass's booking is at the booking instead. The plan governs the pass that takes it up, too.
 - A plan that's made before a pass's booking shares out the data as if the pass weren't there. One that's made in that second or later uses it like any other. A booking brings about no plan but an uplink's own.
 - A pass with `booked_at` has an entry in the timeline at that second, even if it's 0. Bookings come first among a second's entries, in the order of their passes.
