@@ -212,6 +212,15 @@ test "a pass that's booked after it opens exits with 2" with scenarios {
   })
 }
 
+test "runs with weather that's listed in pieces" with scenarios {
+  (name, options) = each(
+    ("weather_by_minute", "--seed 1"),
+    ("weather_by_second", "--seed 7"),
+    ("one_bad_second", "--summary"),
+  )
+  with_golden(() => expect_golden(name, 1, options))
+}
+
 fn with_reserves(list: Str) -> Text {
   clear.replace(`"faults"`, "\"reserves\": {list}, \"faults\"")
 }
