@@ -221,6 +221,11 @@ test "runs with weather that's listed in pieces" with scenarios {
   with_golden(() => expect_golden(name, 1, options))
 }
 
+// A command meets two weather faults at once. Frames meet one, with and without broken equipment.
+test "a seed keeps its luck from one release to the next" with scenarios {
+  with_golden(() => expect_golden("luck_of_a_seed", 1, "--seed 3"))
+}
+
 fn with_reserves(list: Str) -> Text {
   clear.replace(`"faults"`, "\"reserves\": {list}, \"faults\"")
 }

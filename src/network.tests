@@ -63,6 +63,66 @@ test "a frame meets the faults of its own slot, even if the slots before it are 
   expect network.downlink(sample(), 0, 1, frames) == frames
 }
 
+// Sends a frame in the same slot many times, and says whether each got through. At 4 bytes a
+// second, the slots go from 100 to 102.5, from then to 105, and so on.
+fn tries(faults: [Fault], slot: Int, count: Int) -> List<Bool> {
+  mission = mission_of([], [Pass { ..downlink(100), bytes_per_second: 4 }])
+  frames: List<Frame> = [Frame(Portion { file: 0, index: 0 }, Frozen.of([1]))]
+  var network = under(Conditions { faults })
+  List.filled_by(count, _ => network.downlink(mission, 0, slot, frames) == frames)
+}
+
+// The share of one second's traffic that's left when each fault has taken its own.
+fn share_left(faults: [Fault], second: Int) -> F64 {
+  var left = 1.0
+  for fault in faults {
+    if fault.trouble is :weather(loss) and fault.start <= second < fault.end {
+      left *= 1.0 - F64(loss) / 100.0
+    }
+  }
+
+  left
+}
+
+test "a frame has the chance of the worst second in which any of it is sent" {
+  for seed in 0..200 {
+    var rng = random.new(seed)
+    faults = List.filled_by(1 + rng.below(6), _ => {
+      start = 99 + rng.below(6)
+      samples.random_weather(edit rng, start, start + 3)
+    })
+
+    slot = rng.below(2)
+    seconds = List.filled_by(10, byte => 100 + (10 * slot + byte) / 4)
+    chance = seconds.map(second => share_left(faults, second)).min() else panic("it has bytes")
+    caught = F64(tries(faults, slot, 2000).count(is_caught => is_caught))
+    deviation = (2000.0 * chance * (1.0 - chance)).sqrt()
+    expect (caught - 2000.0 * chance).abs() <= 4.0 * deviation
+  }
+}
+
+test "30% weather on top of 30% garbles 51%, but next to it garbles 30%" {
+  (start, percent) = each((101, 51), (102, 30))
+  faults = [(100, 102), (start, 103)].map(((from, end)) => Fault {
+    trouble: :weather(30),
+    start: from,
+    end,
+  })
+
+  // 200 is at least four standard deviations.
+  expect (tries(faults, 0, 10_000).count(is_caught => not is_caught) - 100 * percent).abs() <= 200
+}
+
+test "a frame's luck doesn't depend on where the weather's pieces are listed" {
+  for seed in 0..500 {
+    var rng = random.new(seed)
+    faults = List.filled_by(1 + rng.below(8), _ => samples.random_weather(edit rng, 95, 110))
+    var pieces = samples.in_pieces(edit rng, faults)
+    rng.shuffle(edit pieces)
+    expect tries(pieces, 1, 50) == tries(faults, 1, 50)
+  }
+}
+
 test "weather and equipment stop commands too" {
   var network = during(each(:equipment, :weather(100)), 100, 101)
   expect [99, 100, 101].map(now => network.is_heard(0, now)) == [true, false, true]

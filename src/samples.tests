@@ -145,6 +145,31 @@ pub fn Kind.scenario(self, seed: Int) -> Scenario {
   }
 }
 
+// Weather of any strength that starts in this time, and lasts no longer than it.
+pub fn random_weather(edit rng: random.Rng, from: Int, until: Int) -> Fault {
+  losses: List<Int> = [0, 30, 51, 100, rng.below(101), rng.below(101)]
+  start = from + rng.below(until - from)
+  Fault { trouble: :weather(losses[rng.below(6)]), start, end: start + 1 + rng.below(until - from) }
+}
+
+// The same faults, with each spell of weather replaced by consecutive pieces.
+pub fn in_pieces(edit rng: random.Rng, faults: [Fault]) -> List<Fault> {
+  var pieces = List<Fault>()
+  for fault in faults {
+    longest = 1 + rng.below(10)
+    var start = fault.start
+    while fault.trouble is :weather(_) and start + longest < fault.end {
+      end = start + 1 + rng.below(longest)
+      pieces.push(Fault { ..fault, start, end })
+      start = end
+    }
+
+    pieces.push(Fault { ..fault, start })
+  }
+
+  pieces
+}
+
 fn random_conditions(edit rng: random.Rng) -> Conditions {
   troubles: List<Trouble> = [:weather(40), :weather(100), :equipment, :link]
   faults = List.filled_by(rng.below(4), _ => {

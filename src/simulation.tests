@@ -1,4 +1,5 @@
 // Checks the rules in NOTES.md on whole runs.
+import random
 import ./audit { Audit }
 import ./mission { LogFile, Pass }
 import ./network { Conditions, Fault }
@@ -370,4 +371,23 @@ test "after any trouble, one good pass gets all that's left, and the next emptie
 test "a seed repeats its run" (seed: Int) {
   scenario = random_scenario(seed)
   expect run(scenario, seed).journal == run(scenario, seed).journal
+}
+
+test "listing the weather in pieces changes nothing in a run" {
+  kind = each(Kind.random, Kind.patchy)
+  for seed in 0..500 {
+    var whole = kind.scenario(seed), rng = random.new(seed)
+    for window in whole.mission.passes {
+      edit faults = whole.conditions[window.station].faults
+      faults.push(samples.random_weather(edit rng, window.start, window.end))
+      rng.shuffle(edit faults)
+    }
+
+    conditions = whole.conditions.map(local => Conditions {
+      ..local,
+      faults: samples.in_pieces(edit rng, local.faults),
+    })
+
+    expect run(Scenario { ..whole, conditions }, seed).journal == run(whole, seed).journal
+  }
 }
