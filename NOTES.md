@@ -1,7 +1,7 @@
 # Notes
 
 ## Open questions
-None.
+- **May a weather fault's pieces be listed anywhere, and still give the same run (rule 13)?** A seed's luck has always depended on the order in which overlapping faults are listed, and has to stay as it was where no frame meets two weather faults. Taken as: rule 13 is for pieces that are listed in the fault's place, in any order. Moving one past an equipment fault that it overlaps can change the luck, though never the chances. So can moving it past other weather, in a second in which a command or a status is sent by itself.
 
 ## Rules that must always hold
 1. The satellite frees a portion only after learning that it's safely stored on the ground.
@@ -16,6 +16,7 @@ None.
 10. A log never takes room that's being kept for a higher priority, and is never cut shorter than that and the recorder's size require.
 11. An order has no effect before a command that carries it gets through, and an older command never undoes it.
 12. No plan uses or counts on a pass before it's booked.
+13. Replacing a weather fault by consecutive pieces with the same `loss_percent` changes nothing in the output for a given seed.
 
 ## Other rules
 - A portion is safely stored once it's in the planner's archive. A station's own copy doesn't count. Deadlines are measured at the archive too.

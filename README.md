@@ -73,6 +73,8 @@ It's a JSON object like examples/storm.json. Times are whole seconds from the st
 | [`faults`] | `station`, `start`, `end` and `kind`: `weather` garbles [`loss_percent`] of the radio traffic, or all of it; `equipment` silences the radio; `link` cuts the station off from the planner. |
 | [`reserves`] | `priority`, `bytes`, [`ordered_at`, when the planner is given it as an order]. One without that is in force from the start. No two may have the same priority and time, and the latest ones may never add up to more than `recorder_bytes`. |
 
+A frame has the chance of being garbled of the worst second in which any of it is sent. Weather faults that cover the same second each take their share, so 30% with 30% makes 51%. Replacing a weather fault by consecutive pieces, such as one for each minute, changes nothing for a given seed.
+
 A run is held in memory. A month with 1,000 passes, 500 files and a million portions (test/large.py) took 5 seconds and 200 MB, plus the size of any real logs. Memory grows with passes times uplinks: 12,000 passes, half of them uplinks, took 3 GB. It also grows with uplinks times the priorities that have reserves: 100,000 of those took that month to 1.5 GB. Time grows with the square of the number of files that compete for room: 4,000 files in 200 passes took half a minute.
 
 ## What's proved, and what's tested
@@ -96,6 +98,7 @@ The numbers are those of the rules in NOTES.md. Two limits apply to all of them:
 | 10. Reserves | A new log takes none of the unused room that's reserved for higher priorities. It's cut short only at a portion that would take some of that room, or doesn't fit. Nothing is turned away unless a higher priority has a reserve. | That the satellite tells the planner what wasn't kept. |
 | 11. Orders | A plan carries each priority's latest reserve as of the second that it's made. The satellite starts with the reserves that aren't orders, and then keeps to those of its plan. They change only in a second in which a command can get through (rule 8), and never by an older command. | The time from which the summary says that an order was in force. |
 | 12. Bookings | A plan that's made before a pass is booked doesn't go up in it or give it work. Nor does it expect data from it, so long as plans are made in order of time. From its booking, the pass's room counts for rule 7. No command is due to be sent before its pass is booked. | That plans are made in order of time, that the data is shared out just as if the pass weren't there, and just when a booked uplink's plan is made and sent. |
+| 13. Weather | Weather of 100% in any of a frame's seconds is among the faults that decide its fate. | That a frame has the chance of its worst second, and that weather in pieces gives the same run. |
 
 Also proved:
 
