@@ -1,0 +1,50 @@
+#!/usr/bin/env python3
+"""Measures the most memory that runs take. That depends on the machine, so it's run by hand:
+
+    stet build && slow/memory.py tmp/main
+"""
+import json
+import os
+import subprocess
+import sys
+import tempfile
+
+PROGRAM = os.path.abspath(sys.argv[1])
+
+
+def measure(scenario):
+    """Returns a run's summary, and its peak in megabytes."""
+    with open("scenario.json", "w") as file:
+        json.dump(scenario, file)
+    command = [PROGRAM, "scenario.json", "--summary", "--logs", "."]
+    with subprocess.Popen(command, stdout=subprocess.PIPE, text=True) as run:
+        summary = run.stdout.read()
+        _, status, usage = os.wait4(run.pid, 0)
+    assert os.waitstatus_to_exitcode(status) in (0, 1), status
+    return summary, usage.ru_maxrss // (1 << 20 if sys.platform == "darwin" else 1 << 10)
+
+
+def one_pass(files, portion_bytes=1_000_000, **fault):
+    """Ten minutes with room for 6,000 portions, and any fault from the second second on."""
+    window = {"station": "s", "start": 100, "end": 700}
+    return {
+        "portion_bytes": portion_bytes,
+        "recorder_bytes": 6000 * portion_bytes,
+        "files": files,
+        "stations": [{"name": "s"}],
+        "passes": [{**window, "bytes_per_second": 10 * portion_bytes, "uplink": True}],
+        "faults": [{**window, "start": 101, **fault}] if fault else [],
+    }
+
+
+def a_storm_takes_what_broken_equipment_does():
+    files = [{"name": "a", "bytes": 6_000_000_000}]
+    summary, usual = measure(one_pass(files, kind="equipment"))
+    stormy_summary, peak = measure(one_pass(files, kind="weather"))
+    assert stormy_summary == summary and "archived: 10 portions" in summary, stormy_summary
+    assert peak <= usual + 20, f"{peak} MB, against {usual}"
+
+
+with tempfile.TemporaryDirectory() as folder:
+    os.chdir(folder)
+    a_storm_takes_what_broken_equipment_does()
