@@ -5,6 +5,7 @@
 """
 import json
 import os
+import random
 import subprocess
 import sys
 import tempfile
@@ -45,6 +46,30 @@ def a_storm_takes_what_broken_equipment_does():
     assert peak <= usual + 20, f"{peak} MB, against {usual}"
 
 
+def no_fault_adds_to_the_memory(rng):
+    """Some 600 MB go down, as real logs, as zeros or as both."""
+    portion_bytes = rng.choice([100_000, 1_000_000, 5_000_000])
+    real_share = rng.choice([0, 0.5, 1])
+    files = []
+    for n in range(60):
+        size = rng.randrange(8_000_000, 12_000_000)
+        with open(f"log{n}", "wb") as file:
+            file.truncate(size)
+        files.append({"name": f"log{n}", **({} if rng.random() < real_share else {"bytes": size})})
+
+    _, usual = measure(one_pass(files, portion_bytes))
+    for fault in [
+        {"kind": "weather"},
+        {"kind": "weather", "loss_percent": rng.randrange(20, 100)},
+        {"kind": "equipment"},
+        {"kind": "link"},
+    ]:
+        _, peak = measure(one_pass(files, portion_bytes, **fault))
+        assert peak <= usual + 20, f"{peak} MB with {fault}, against {usual} with no fault"
+
+
 with tempfile.TemporaryDirectory() as folder:
     os.chdir(folder)
     a_storm_takes_what_broken_equipment_does()
+    for seed in range(12):
+        no_fault_adds_to_the_memory(random.Random(seed))
