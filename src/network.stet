@@ -37,6 +37,9 @@ pub type Network { pub readonly conditions: List<Conditions>, rng: random.Rng }
 
 type Signal = clear | garbled | silent
 
+// What becomes of a frame. It holds no damaged copy, since a storm may spoil a whole pass.
+pub type Reception = whole | damaged(at: Int) | missed
+
 // `conditions` has an entry for each station.
 pub fn Network.new(conditions: [Conditions], seed: Int) -> Network {
   Network { conditions, rng: random.new(seed) }
@@ -80,35 +83,42 @@ pub fn Network.first_heard(edit self, station: StationId, from: Int, until: Int)
   none
 }
 
-// What reaches the station of frames that are sent back to back from one of a pass's slots on.
+// What becomes of each of the frames that are sent back to back from one of a pass's slots on.
 pub fn Network.downlink(
   edit self,
   mission: Mission,
   pass: PassId,
   first_slot: Int,
   frames: [Frame],
-) -> List<Frame> {
-  // A frame either arrives as it was sent, or fails its checksum.
-  claim if frames.all(frame => frame.is_intact()) {
-    every frame in result { frames.has(frame) or not frame.is_intact() }
-  }
-
+) -> List<Reception> {
   Pass { station, start, end, bytes_per_second, .. } = mission.passes[pass]
   faults = @conditions[station].faults.filter(fault => fault.overlaps(start, end))
-  var received = List<Frame>()
+  var receptions = List<Reception>()
   for position, frame in frames {
     slot = first_slot + position
     from = start + slot * mission.portion_bytes / bytes_per_second
     until = mission.slot_end(pass, slot)
     if until > end { panic("no pass is assigned more than its window can carry") }
-    match signal(edit @rng, deciding_faults(faults, from, until), from, until) {
-      :clear => received.push(frame)
-      :garbled => received.push(garble(edit @rng, frame))
-      :silent => {}
-    }
+    receptions.push(match signal(edit @rng, deciding_faults(faults, from, until), from, until) {
+      :clear => :whole
+      :garbled => :damaged(@rng.below(frame.payload.size))
+      :silent => :missed
+    })
   }
 
-  received
+  receptions
+}
+
+// What reaches the station of a frame that was sent.
+pub fn Reception.apply(self, sent: Frame) -> Frame? {
+  // A frame either arrives as it was sent, or fails its checksum.
+  claim if sent.is_intact() and result is some(frame) { frame == sent or not frame.is_intact() }
+
+  match self {
+    :whole => sent
+    :damaged(at) => garble(sent, at)
+    :missed => none
+  }
 }
 
 // The faults that decide what becomes of a frame. Of the weather, only its worst second counts.
@@ -206,11 +216,11 @@ fn signal(edit rng: random.Rng, faults: [Fault], from: Int, until: Int) -> Signa
   quality
 }
 
-fn garble(edit rng: random.Rng, frame: Frame) -> Frame {
+fn garble(frame: Frame, at: Int) -> Frame {
+  require 0 <= at < frame.payload.size
   claim not (frame.is_intact() and result.is_intact())
 
   var bytes = copy frame.payload.value
-  at = rng.below(bytes.size)
 
   // A CRC-32 always shows a change to one byte, though it may miss a change to many.
   proof crc.crc32_shows_change(0, bytes, at, ~bytes[at])

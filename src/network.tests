@@ -10,10 +10,15 @@ fn during(trouble: Trouble, start: Int, end: Int) -> Network {
   under(Conditions { faults: [Fault { trouble, start, end }] })
 }
 
+fn Network.arriving(edit self, mission: Mission, first_slot: Int, frames: [Frame]) -> List<Frame> {
+  receptions = @downlink(mission, 0, first_slot, frames)
+  List.filled_by(frames.size, at => receptions[at].apply(frames[at])).filter_map(frame => frame)
+}
+
 // Each frame that arrives, and whether it's intact.
 fn received(take network: Network) -> List<(Int, Bool)> {
   frames = [0, 1].map(index => Frame(Portion { file: 0, index }, Frozen.of([1, 2, 3])))
-  network.downlink(sample(), 0, 0, frames).map(frame => (frame.portion.index, frame.is_intact()))
+  network.arriving(sample(), 0, frames).map(frame => (frame.portion.index, frame.is_intact()))
 }
 
 test "a message takes the delay, and up to the jitter more" {
@@ -59,8 +64,8 @@ test "a fault spoils just the frames that it touches" {
 test "a frame meets the faults of its own slot, even if the slots before it are empty" {
   frames: List<Frame> = [Frame(Portion { file: 0, index: 0 }, Frozen.of([1]))]
   var network = during(:equipment, 100, 105)
-  expect network.downlink(sample(), 0, 0, frames) == []
-  expect network.downlink(sample(), 0, 1, frames) == frames
+  expect network.arriving(sample(), 0, frames) == []
+  expect network.arriving(sample(), 1, frames) == frames
 }
 
 // Sends a frame in the same slot many times, and says whether each got through. At 4 bytes a
@@ -69,7 +74,7 @@ fn tries(faults: [Fault], slot: Int, count: Int) -> List<Bool> {
   mission = mission_of([], [Pass { ..downlink(100), bytes_per_second: 4 }])
   frames: List<Frame> = [Frame(Portion { file: 0, index: 0 }, Frozen.of([1]))]
   var network = under(Conditions { faults })
-  List.filled_by(count, _ => network.downlink(mission, 0, slot, frames) == frames)
+  List.filled_by(count, _ => network.arriving(mission, slot, frames) == frames)
 }
 
 // The share of one second's traffic that's left when each fault has taken its own.

@@ -448,7 +448,8 @@ fn World.send_down(edit self, pass: PassId, burst: Burst) -> List<Portion> {
   proved require burst.is_true_to(@logs)
 
   var caught = List<Portion>()
-  for frame in @network.downlink(@mission, pass, burst.first_slot, burst.frames) {
+  for position, reception in @network.downlink(@mission, pass, burst.first_slot, burst.frames) {
+    frame = reception.apply(burst.frames[position]) else continue
     if @station_of(pass).hear_frame(pass, frame) { caught.push(frame.portion) }
   }
 
