@@ -2,34 +2,11 @@
 """Runs a month of passes, with gigabytes of logs and frequent faults, through $PROGRAM."""
 import json
 import os
-import random
 import subprocess
 
-PASSES, FILES, GAP = 1000, 500, 2600
-rng = random.Random(1)
-names = [f"station{n}" for n in range(8)]
-scenario = {
-    "portion_bytes": 4096,
-    "recorder_bytes": 4_000_000_000,
-    "stations": [
-        {"name": name, "delay": 500 * n, "jitter": 100, "loss_percent": 10, "duplicate_percent": 5}
-        for n, name in enumerate(names)
-    ],
-    "files": [],
-    "passes": [],
-    "faults": [],
-}
-for n in range(FILES):
-    at = n * GAP
-    scenario["files"].append({
-        "name": f"log{n}", "bytes": 8_192_000, "priority": rng.randrange(5),
-        "recorded_at": at, "deadline": at + rng.randrange(300 * GAP),
-    })
-for n in range(1, PASSES + 1):
-    window = {"station": rng.choice(names), "start": n * GAP, "end": n * GAP + 600}
-    scenario["passes"].append({**window, "bytes_per_second": 12_000, "uplink": n % 2 == 1})
-    if rng.random() < 0.2:
-        scenario["faults"].append({**window, "kind": rng.choice(["weather", "equipment", "link"])})
+from month import FILES, GAP, PASSES, month
+
+scenario = month()
 
 
 def report_of(scenario):
