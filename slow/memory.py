@@ -68,8 +68,17 @@ def no_fault_adds_to_the_memory(rng):
         assert peak <= usual + 20, f"{peak} MB with {fault}, against {usual} with no fault"
 
 
+def files_of_zeros_take_little(sizes):
+    files = [{"name": f"log{n}", "bytes": size} for n, size in enumerate(sizes)]
+    summary, peak = measure(one_pass(files))
+    assert "archived: 4,000 portions" in summary, summary[-300:]
+    assert peak <= 50, f"{peak} MB"
+
+
 with tempfile.TemporaryDirectory() as folder:
     os.chdir(folder)
     a_storm_takes_what_broken_equipment_does()
     for seed in range(12):
         no_fault_adds_to_the_memory(random.Random(seed))
+    files_of_zeros_take_little([1_900_000] * 2000)
+    files_of_zeros_take_little(range(1_900_000, 1_902_000))
