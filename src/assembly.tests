@@ -1,4 +1,7 @@
+import sim
+import ./mission { LogFile, Pass }
 import ./samples { Kind }
+import ./simulation { Entry }
 
 test "a complete file is the recorded one, and a partial one has zeros in its gaps" {
   kind = each(Kind.random, Kind.reserved)
@@ -16,6 +19,46 @@ test "a complete file is the recorded one, and a partial one has zeros in its ga
       }
 
       expect assembled == expected
+    }
+  }
+}
+
+// Runs a scenario with zeros for its logs, and with every size and rate multiplied by `scale`, and
+// assembles its files. Returns the journal, and the bytes that all of that allocated.
+fn run_at_scale(usual: Scenario, scale: Int, seed: Int) -> (List<Entry>, Int) {
+  mission = Mission {
+    ..usual.mission,
+    portion_bytes: usual.mission.portion_bytes * scale,
+    recorder_bytes: usual.mission.recorder_bytes * scale,
+    files: usual.mission.files.map(log => LogFile { ..log, bytes: log.bytes * scale }),
+    passes: usual.mission.passes.map(pass => Pass {
+      ..pass,
+      bytes_per_second: pass.bytes_per_second * scale,
+    }),
+  }
+
+  var journal = List<Entry>()
+  allocated = sim.bytes_allocated(() => {
+    logs = mission.files.map(log => portions.zeros(log.bytes, mission.portion_bytes))
+    outcome = simulation.run(Scenario { ..usual, mission, logs }, seed)
+    for file in tally.files(mission, outcome) { _ = assemble(mission, outcome.archive, file.file) }
+    journal = outcome.journal
+  })
+
+  (journal, allocated)
+}
+
+// At the larger scale a portion has over a gigabyte, so code that went through its bytes would run
+// out of time, even if it allocated nothing.
+test "files of zeros cost the same, however many bytes their portions have" {
+  kind = each(Kind.random, Kind.patchy)
+  for seed in 0..200 {
+    usual = kind.scenario(seed)
+    for scale in [1000, 100_000_000] {
+      (journal, allocated) = run_at_scale(usual, scale, seed)
+      (usual_journal, usually_allocated) = run_at_scale(usual, 1, seed)
+      expect journal == usual_journal
+      expect allocated == usually_allocated
     }
   }
 }
