@@ -48,7 +48,7 @@ pub fn save_all(folder: Path, mission: Mission, archive: Archive, files: [FileTa
     subfolder: Path = if file.is_complete() { "{folder}/complete" } else { "{folder}/partial" }
     io.make_folders(subfolder)
     io.save_with("{subfolder}/{mission.files[file.file].name}", add => {
-      for payload in assemble(mission, archive, file.file) { add(payload) }
+      for payload in assemble(mission, archive, file.file) { payload.write(add) }
     })
   }
 }

@@ -1,6 +1,6 @@
 import sim
 import ./mission { LogFile, Pass }
-import ./samples { Kind }
+import ./samples { Kind, joined }
 import ./simulation { Entry }
 
 test "a complete file is the recorded one, and a partial one has zeros in its gaps" {
@@ -14,11 +14,12 @@ test "a complete file is the recorded one, and a partial one has zeros in its ga
       if file.is_complete() { expect assembled == expected }
       for index, fate in file.fates {
         if fate is :aboard | :turned_away | :lost {
-          expected[index].edit_value(bytes => bytes.fill(0))
+          expected[index].edit_value(contents => contents.head.fill(0))
         }
       }
 
-      expect assembled == expected
+      expect assembled.map(payload => joined([payload]))
+        == expected.map(payload => joined([payload]))
     }
   }
 }

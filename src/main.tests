@@ -226,6 +226,10 @@ test "a seed keeps its luck from one release to the next" with scenarios {
   with_golden(() => expect_golden("luck_of_a_seed", 1, "--seed 3"))
 }
 
+test "a storm that spoils gigabytes" with scenarios {
+  with_golden(() => expect_golden("storm_of_large_portions", 1, "--summary"))
+}
+
 fn with_reserves(list: Str) -> Text {
   clear.replace(`"faults"`, "\"reserves\": {list}, \"faults\"")
 }

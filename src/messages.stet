@@ -33,13 +33,14 @@ pub data Status {
   overflowed: List<Run> = [],  // All that its recorder has lost or turned away.
 }
 
+// The checksum covers the bytes that the payload holds, since no others can be damaged.
 pub data Frame { portion: Portion, payload: Payload, checksum: u32 }
 
 pub fn Frame.new(portion: Portion, payload: Payload) -> Frame {
-  Frame { portion, payload, checksum: crc.crc32(0, payload) }
+  Frame { portion, payload, checksum: crc.crc32(0, payload.head) }
 }
 
-pub fn Frame.is_intact(self) -> Bool { crc.crc32(0, @payload) == @checksum }
+pub fn Frame.is_intact(self) -> Bool { crc.crc32(0, @payload.head) == @checksum }
 
 // What a station caught in one pass. It has no status if it never heard the satellite.
 pub data Report { pass: PassId, status: Status? = none, frames: List<Frame> = [] }

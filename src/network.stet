@@ -3,6 +3,7 @@ import crc
 import random
 import ./messages { Frame }
 import ./mission { Mission, Pass, PassId, Seconds, StationId }
+import ./portions { Contents }
 
 pub type Percent = Int where 0 <= it <= 100
 
@@ -101,7 +102,8 @@ pub fn Network.downlink(
     if until > end { panic("no pass is assigned more than its window can carry") }
     receptions.push(match signal(edit @rng, deciding_faults(faults, from, until), from, until) {
       :clear => :whole
-      :garbled => :damaged(@rng.below(frame.payload.size))
+      // The draw is over the whole portion, so that zeros have the same luck as a real log.
+      :garbled => :damaged(@rng.below(frame.payload.size) % frame.payload.head.size)
       :silent => :missed
     })
   }
@@ -217,15 +219,15 @@ fn signal(edit rng: random.Rng, faults: [Fault], from: Int, until: Int) -> Signa
 }
 
 fn garble(frame: Frame, at: Int) -> Frame {
-  require 0 <= at < frame.payload.size
+  require 0 <= at < frame.payload.head.size
   claim not (frame.is_intact() and result.is_intact())
 
-  var bytes = copy frame.payload.value
+  var bytes = copy frame.payload.head
 
   // A CRC-32 always shows a change to one byte, though it may miss a change to many.
   proof crc.crc32_shows_change(0, bytes, at, ~bytes[at])
   bytes[at] = ~bytes[at]
-  Frame { ..frame, payload: Frozen.of(bytes) }
+  Frame { ..frame, payload: Frozen.of(Contents { size: frame.payload.size, head: bytes }) }
 }
 
 fn Fault.overlaps(self, from: Int, until: Int) -> Bool { @start < until and from < @end }

@@ -17,7 +17,7 @@ fn Network.arriving(edit self, mission: Mission, first_slot: Int, frames: [Frame
 
 // Each frame that arrives, and whether it's intact.
 fn received(take network: Network) -> List<(Int, Bool)> {
-  frames = [0, 1].map(index => Frame(Portion { file: 0, index }, Frozen.of([1, 2, 3])))
+  frames = [0, 1].map(index => Frame(Portion { file: 0, index }, portions.payload_of([1, 2, 3])))
   network.arriving(sample(), 0, frames).map(frame => (frame.portion.index, frame.is_intact()))
 }
 
@@ -61,8 +61,15 @@ test "a fault spoils just the frames that it touches" {
   expect received(during(each(:weather(0), :link), 0, 200)) == [(0, true), (1, true)]
 }
 
+test "a damaged portion of zeros has the wrong bytes, and fails its checksum" {
+  sent = Frame(Portion { file: 0, index: 0 }, portions.zeros(10, 10)[0])
+  var network = during(:weather(100), 0, 200)
+  [frame] = network.arriving(sample(), 0, [sent]) else panic("a damaged frame still arrives")
+  expect not frame.is_intact() and samples.joined([frame.payload]) != samples.joined([sent.payload])
+}
+
 test "a frame meets the faults of its own slot, even if the slots before it are empty" {
-  frames: List<Frame> = [Frame(Portion { file: 0, index: 0 }, Frozen.of([1]))]
+  frames: List<Frame> = [Frame(Portion { file: 0, index: 0 }, portions.payload_of([1]))]
   var network = during(:equipment, 100, 105)
   expect network.arriving(sample(), 0, frames) == []
   expect network.arriving(sample(), 1, frames) == frames
@@ -72,7 +79,7 @@ test "a frame meets the faults of its own slot, even if the slots before it are 
 // second, the slots go from 100 to 102.5, from then to 105, and so on.
 fn tries(faults: [Fault], slot: Int, count: Int) -> List<Bool> {
   mission = mission_of([], [Pass { ..downlink(100), bytes_per_second: 4 }])
-  frames: List<Frame> = [Frame(Portion { file: 0, index: 0 }, Frozen.of([1]))]
+  frames: List<Frame> = [Frame(Portion { file: 0, index: 0 }, portions.payload_of([1]))]
   var network = under(Conditions { faults })
   List.filled_by(count, _ => network.arriving(mission, slot, frames) == frames)
 }

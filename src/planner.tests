@@ -22,7 +22,7 @@ fn report(pass: PassId, plan: Int, caught: [Run]) -> Report {
   Report {
     pass,
     status: Status { plan },
-    frames: portions.expand(caught).map(portion => Frame(portion, Frozen.of([0]))),
+    frames: portions.expand(caught).map(portion => Frame(portion, portions.payload_of([0]))),
   }
 }
 

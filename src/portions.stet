@@ -5,8 +5,22 @@ pub data Portion { file: FileId, index: Int }
 
 Portion is Ordered
 
-// A portion's bytes. The nodes pass them around without copying them.
-pub type Payload = Frozen<List<u8>>
+// A portion's bytes are `head`, and then zeros up to `size`. A real log's are all in `head`. A
+// portion of zeros holds just its first byte, so that weather has something to damage.
+pub data Contents { size: Size, head: List<u8> } where 1 <= head.size <= size
+
+// The nodes pass a portion's bytes around without copying them.
+pub type Payload = Frozen<Contents>
+
+pub fn payload_of(bytes: [u8]) -> Payload { Frozen.of(Contents { size: bytes.size, head: bytes }) }
+
+const zero_block = List.filled(65_536, u8(0))
+
+// Passes all of the bytes to `add`, in pieces.
+pub fn Contents.write<E>(self, add: fn([u8]) fails E) {
+  add(@head)
+  for at in @head.size..@size by zero_block.size { add(zero_block.first_items(@size - at)) }
+}
 
 // These are the portion's own bytes. `logs` has the portions of each file.
 pub spec fn is_original(logs: [List<Payload>], portion: Portion, payload: Payload) -> Bool {
@@ -100,14 +114,14 @@ pub fn runs_where(file: FileId, count: Int, is_chosen: fn(Int) -> Bool) -> List<
 }
 
 pub fn split(contents: [u8], portion_bytes: PortionBytes) -> List<Payload> {
-  contents.chunks(portion_bytes).map(chunk => Frozen.of(copy chunk))
+  contents.chunks(portion_bytes).map(chunk => payload_of(chunk))
 }
 
-// The portions of a file of zeros. They share their bytes, so a large file takes little memory.
+// The portions of a file of zeros. They take the same time and memory whatever their size.
 pub fn zeros(bytes: ByteCount, portion_bytes: PortionBytes) -> List<Payload> {
-  whole = Frozen.of(List.filled(min(bytes, portion_bytes), u8(0)))
+  whole = Frozen.of(Contents { size: portion_bytes, head: [0] })
   var payloads = List.filled(bytes / portion_bytes, whole)
   rest = bytes % portion_bytes
-  if rest > 0 { payloads.push(Frozen.of(List.filled(rest, u8(0)))) }
+  if rest > 0 { payloads.push(Frozen.of(Contents { size: rest, head: [0] })) }
   payloads
 }

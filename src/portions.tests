@@ -1,3 +1,5 @@
+import ./samples { joined }
+
 type Small = Int where 0 <= it <= 3
 type Width = Int where 1 <= it <= 9
 
@@ -15,13 +17,21 @@ test "runs hold the portions that they were made from" (pairs: List<(Small, Smal
 test "a file's portions join up to the file" (contents: List<u8>, width: Width) {
   payloads = split(contents, width)
   expect payloads.size == contents.size.ceil_div(width)
-  var joined = List<u8>()
-  for payload in payloads { joined.extend(payload) }
-  expect joined == contents
+  expect joined(payloads) == contents
+}
+
+fn sizes_and_bytes(payloads: [Payload]) -> List<(Int, List<u8>)> {
+  payloads.map(payload => (Int(payload.size), joined([payload])))
 }
 
 test "zeros are cut like any other file" (bytes: u8, width: Width) {
-  expect zeros(bytes, width) == split(List.filled(bytes, u8(0)), width)
+  expect sizes_and_bytes(zeros(bytes, width))
+    == sizes_and_bytes(split(List.filled(bytes, u8(0)), width))
+}
+
+test "a long portion of zeros is written in full" {
+  bytes = each(65_536, 65_537, 65_538, 200_000)
+  expect joined(zeros(bytes, 200_000)) == List.filled(bytes, u8(0))
 }
 
 test "chosen indexes make the same runs as their portions" (choices: List<Bool>) {

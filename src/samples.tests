@@ -2,7 +2,7 @@
 import random
 import ./mission { LogFile, Mission, Pass, Site }
 import ./network { Conditions, Fault, Trouble }
-import ./portions { Run }
+import ./portions { Payload, Run }
 import ./reserves { Reserve }
 import ./scenario { Scenario }
 
@@ -27,6 +27,13 @@ pub fn uplink(start: Int, station: Int = 0) -> Pass {
 }
 
 pub fn run(file: Int, first: Int, count: Int) -> Run { Run { file, first, count } }
+
+// The bytes that would be saved.
+pub fn joined(payloads: [Payload]) -> List<u8> {
+  var bytes = List<u8>()
+  for payload in payloads { payload.write(piece => bytes.extend(piece)) }
+  bytes
+}
 
 // A busy scenario whose passes and faults are over by 1,000 seconds. Its times are multiples of
 // ten, so that many things happen at once.

@@ -283,6 +283,12 @@ pub fn Satellite.change_over(
   sent = Set.of(early.portions())
   var frames = @transmit(pass).filter(frame => not sent.has(frame.portion))
   frames.truncate(mission.slots(pass) - begun)
+  prove every portion: Portion { frames.count(frame => frame.portion == portion) <= 1 }
+  prove every portion: Portion { early.copies(portion) <= opening.copies(portion) }
+  prove every portion: Portion {
+    early.copies(portion) == 0 or frames.count(frame => frame.portion == portion) == 0
+  }
+
   (early, Burst { first_slot: begun, frames, status: @status() })
 }
 

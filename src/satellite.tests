@@ -5,7 +5,7 @@ import ./samples { log_of, mission_of, run, uplink }
 // A command for a mission with one pass.
 fn command(number: Int, send: [Run], stored: [Run] = [], keep: [Reserve] = []) -> Command {
   var archive = Archive.new()
-  for portion in portions.expand(stored) { _ = archive.store(portion, Frozen.of([0]), 0) }
+  for portion in portions.expand(stored) { _ = archive.store(portion, portions.payload_of([0]), 0) }
   plan = Plan { number, made_at: 0, carrier: 0, assignments: [copy send], reserves: keep }
   Command { plan: Frozen.of(plan), receipts: archive.receipts }
 }

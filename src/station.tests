@@ -17,10 +17,10 @@ test "a command goes up only in the pass that it's for" {
 
 test "a report has the status and the frames that were intact" {
   var station = new_station()
-  frame = Frame(Portion { file: 0, index: 0 }, Frozen.of([1, 2]))
+  frame = Frame(Portion { file: 0, index: 0 }, portions.payload_of([1, 2]))
   _ = station.open(0)
   station.hear_status(0, Status { plan: 1 })
-  expect not station.hear_frame(0, Frame { ..frame, payload: Frozen.of([1, 3]) })
+  expect not station.hear_frame(0, Frame { ..frame, payload: portions.payload_of([1, 3]) })
   expect station.hear_frame(0, frame)
   station.close(0)
   expect station.send_report(0)?.report
