@@ -1,6 +1,6 @@
 // These tests run the real main on a simulated machine.
 import server/scenarios {
-  CommandResult, check_concurrent, read_file, read_file_bytes, run_command, write_file,
+  CommandResult, check_concurrent, main_host, read_file, read_file_bytes, run_command, write_file,
 }
 
 const clear = `
@@ -228,6 +228,29 @@ test "a seed keeps its luck from one release to the next" with scenarios {
 
 test "a storm that spoils gigabytes" with scenarios {
   with_golden(() => expect_golden("storm_of_large_portions", 1, "--summary"))
+}
+
+test "a file whose name ends in .saving~ is refused, and nothing is written" with scenarios {
+  arguments = each(
+    "named_like_unfinished.json --out got",
+    "named_like_unfinished.json",
+    "name_ends_in_saving.json --out got",
+    "name_ends_in_saving.json",
+  )
+  with_golden(() => {
+    result = run_command(arguments)
+    expect result.exit_code == 2 and result.stdout == "" and result.stderr.contains("saving~")
+    expect not main_host().edit_disk(disk => disk.is_folder("got"))
+  })
+}
+
+test "a station's name may end in .saving~, and a file's may resemble that" with scenarios {
+  with_golden(() => {
+    expect_golden("names_resemble_saving", 0, "--summary --out got")
+    for name in [".a.saving", "a.saving~.log"] {
+      expect read_file_bytes("got/complete/{name}") == List.filled(10, u8(0))
+    }
+  })
 }
 
 fn with_reserves(list: Str) -> Text {
