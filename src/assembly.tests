@@ -1,6 +1,8 @@
 import sim
+import system { FakeDisk }
 import ./mission { LogFile, Pass }
 import ./samples { Kind, joined }
+import ./scenario { Invalid }
 import ./simulation { Entry }
 
 test "a complete file is the recorded one, and a partial one has zeros in its gaps" {
@@ -62,4 +64,49 @@ test "files of zeros cost the same, however many bytes their portions have" {
       expect allocated == usually_allocated
     }
   }
+}
+
+// The name that a file has until it's saved in full. It's found by looking, in case it changes.
+fn unfinished_name(name: Str) -> Text {
+  var seen = List<Text>()
+  io.make_folders("trial")
+  io.save_with("trial/{name}", _ => { seen = io.list_names("trial").map(each => "{each}") })
+  io.remove_tree("trial")
+  [unfinished] = seen else panic("a save makes one file")
+  unfinished
+}
+
+// Two logs that both get down, each holding its own name.
+fn two_logs(first: Str, second: Str) -> Scenario {
+  source = `
+    {
+      "portion_bytes": 100, "recorder_bytes": 1000,
+      "files": [{"name": "FIRST"}, {"name": "SECOND"}],
+      "stations": [{"name": "s"}],
+      "passes": [{"station": "s", "start": 1, "end": 9, "bytes_per_second": 100, "uplink": true}]
+    }
+    `
+  scenario.parse(source.replace("FIRST", first).replace("SECOND", second), name => concat([name]))
+}
+
+test "if saving succeeds, every complete file is in the folder, whatever the others are named"
+    with Fs, Disk, FileInfo, FileControl = FakeDisk.new() {
+  Fs.ignores_case = each(false, true)
+  unfinished = unfinished_name("a")
+  names: List<Text> = ["a", "A", ".a", "a~", unfinished, unfinished.upper_ascii(), "{unfinished}~"]
+  (first, second) = (names[each(0..names.size)], names[each(0..names.size)])
+  if first == second { return }
+
+  given = two_logs(first, second) catch Invalid(_) {
+    expect first == unfinished or second == unfinished
+    return
+  }
+
+  outcome = simulation.run(given, 1)
+  save_all("got", given.mission, outcome.archive, tally.files(given.mission, outcome)) catch _ {
+    expect Fs.ignores_case
+    return
+  }
+
+  for name in [first, second] { expect io.read("got/complete/{name}") == name.bytes }
 }
