@@ -67,7 +67,7 @@ It's a JSON object like examples/storm.json. Times are whole seconds from the st
 |-|-|
 | `portion_bytes` | The size that logs are cut into. |
 | `recorder_bytes` | The room aboard. |
-| `files` | `name`, [`bytes`], [`priority`, higher first], [`recorded_at`], [`deadline`]. A file is read from the `--logs` folder, unless it has `bytes`, which makes it that many zeros. |
+| `files` | `name`, [`bytes`], [`priority`, higher first], [`recorded_at`], [`deadline`]. A file is read from the `--logs` folder, unless it has `bytes`, which makes it that many zeros. Its name can't end in `.saving~`, which is kept for files that are still being saved. |
 | `stations` | `name`, and its link to the planner: [`delay`], [`jitter`, the most that's added to it], [`loss_percent`, under 100], [`duplicate_percent`]. |
 | `passes` | `station`, `start`, `end`, `bytes_per_second`, [`uplink`, true if it can carry instructions], [`booked_at`, when the planner learns of it, no later than `start`]. One without that is known from the start. |
 | [`faults`] | `station`, `start`, `end` and `kind`: `weather` garbles [`loss_percent`] of the radio traffic, or all of it; `equipment` silences the radio; `link` cuts the station off from the planner. |

@@ -15,6 +15,9 @@ pub data Invalid { message: Text }
 
 type Name = Text where is_name(it), "must be a printable name with no slash"
 
+// A file has such a name while it's being saved, and would replace a log that had it.
+type FileName = Name where not it.ends_with(".saving~"), "can't end in .saving~"
+
 data Document {
   portion_bytes: PortionBytes,
   recorder_bytes: ByteCount,
@@ -28,7 +31,7 @@ data Document {
 Document is Json
 
 data FileEntry {
-  name: Name,
+  name: FileName,
   bytes: ByteCount?,
   priority: Int = 0,
   recorded_at: Seconds = 0,

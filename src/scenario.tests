@@ -80,6 +80,8 @@ test "mistakes are named" {
   expect complaint(`"end": 60`, `"end": 50`) == `"passes[0]": must end after it starts`
   expect complaint(`"b"`, each(`"../b"`, `".."`, `""`, `"b\n"`))
     == `"files[1].name": must be a printable name with no slash`
+  expect complaint(`"b"`, each(`"b.saving~"`, `".saving~"`))
+    == `"files[1].name": can't end in .saving~`
   expect complaint(`"loss_percent": 9`, `"loss_percent": 100`)
     == `"stations[1].loss_percent": must be 0 to 99`
   expect complaint("uplink", "uplnk").contains("uplnk")
