@@ -8,7 +8,7 @@
 2. No pass is assigned more than its window can carry.
 3. A plan never depends on instructions that have no scheduled chance to arrive first.
 4. The recorder never holds more than it has room for.
-5. A file that's called complete is, byte for byte, the one that was recorded.
+5. A file that's called complete is, byte for byte, the one that was recorded. It's in the `--out` folder, if one is given and saving succeeds.
 6. No data goes missing silently: each portion is reported as in time, late, still aboard, turned away or lost to a full recorder, whichever is its one true fate.
 7. A portion that's known to be unreceived is planned again, in the next plan that has room for it.
 8. A command has no effect on the satellite before the second that it gets through, and none if it never does.
@@ -52,4 +52,5 @@
 - Passes are numbered from 1 in the order that they open, whenever they're booked, with uplinks first among those that open together.
 - Of two tries at a portion, the earlier is the one whose frame ends first. Within a second, it's the one in the pass with the lower number.
 - A file of which nothing arrived isn't written to `--out`. If saving fails partway, the files that were already saved stay. A run that's killed may also leave a hidden, unfinished file whose name ends in `.saving~`.
+- Saving fails if the disk takes two files' names for the same one, as a Mac's does with `a` and `A`.
 - A log that's a link to somewhere outside the `--logs` folder is refused.

@@ -43,12 +43,23 @@ pub fn save_all(folder: Path, mission: Mission, archive: Archive, files: [FileTa
   _lock = io.lock("{folder}/")
   if not io.list_names(folder).is_empty() { fail io.error(folder, :not_empty) }
 
+  // A disk may take two names for one, as a Mac's does if they differ only in case. One save could
+  // then replace an earlier file, or take it for its own unfinished one and remove it.
+  var saved = List<Path>()
   for file in files {
     if not file.is_complete() and file.last_stored_at is none { continue }
     subfolder: Path = if file.is_complete() { "{folder}/complete" } else { "{folder}/partial" }
     io.make_folders(subfolder)
-    io.save_with("{subfolder}/{mission.files[file.file].name}", add => {
+    path: Path = "{subfolder}/{mission.files[file.file].name}"
+    if io.exists(path) { fail io.error(path, :exists) }
+    io.save_with(path, add => {
       for payload in assemble(mission, archive, file.file) { payload.write(add) }
     })
+
+    saved.push(path)
+  }
+
+  for path in saved {
+    if not io.exists(path) { fail io.error(path, :missing) }
   }
 }
