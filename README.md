@@ -75,7 +75,22 @@ It's a JSON object like examples/storm.json. Times are whole seconds from the st
 
 A frame has the chance of being garbled of the worst second in which any of it is sent. Weather faults that cover the same second each take their share, so 30% with 30% makes 51%. Replacing a weather fault by consecutive pieces, such as one for each minute, changes nothing for a given seed.
 
-A run is held in memory. A month with 1,000 passes, 500 files and a million portions (test/large.py) took 5 seconds and 200 MB, plus the size of any real logs. Memory grows with passes times uplinks: 12,000 passes, half of them uplinks, took 3 GB. It also grows with uplinks times the priorities that have reserves: 100,000 of those took that month to 1.5 GB. Time grows with the square of the number of files that compete for room: 4,000 files in 200 passes took half a minute.
+## Time and memory
+
+A run is held in memory. A month with 1,000 passes, 500 files and a million portions (test/month.py) took 8 seconds and 200 MB. For files that are given by `bytes`, only the number of portions counts, and not their size: with every size and rate 1,024 times as large, that month took the same. `--out` does write all of their zeros.
+
+The cost also grows with these:
+
+| What | Measured |
+|-|-|
+| Real logs | Allow their total size, and the largest one's again while it's read. One of 2 GB took 3.9 GB, and twenty of 100 MB took 2.1 GB. |
+| Retries | Scattered losses make every later plan longer, and all plans are kept. Under constant 40% weather, the month took 22 seconds and 1.2 GB with `--summary`. Without it, it took 1.6 GB and printed 160 MB. |
+| Passes times uplinks | With half of them uplinks, 4,000 passes took 9 seconds and 400 MB, and 12,000 took 3½ minutes and 4.3 GB. |
+| Uplinks times the priorities that have reserves | 100,000 such priorities took the month to 1.5 GB. |
+| Files that compete for room, above all with deadlines | 500 files that were all waiting for 1,000 uplinks took 3 seconds, or 44 with deadlines. 4,320 files, each due in a week, in 1,000 passes that couldn't hold them all, took over 2½ minutes. |
+| The number of faults | The 40% weather took 3 seconds more when it was listed by the minute, as 360,000 faults. |
+
+`slow/memory.py tmp/main` checks that spoiled frames and files of zeros don't take memory by their size.
 
 ## What's proved, and what's tested
 
@@ -90,7 +105,7 @@ The numbers are those of the rules in NOTES.md. Two limits apply to all of them:
 | 2. Windows | No plan assigns a pass more than its window can carry. The satellite follows the newest plan that it has heard, and its list for a pass is just what that plan assigns and is aboard. | That a pass opens with that list. The radio also checks each frame against the window as it runs. |
 | 3. Instructions | Every plan is made in time to reach an uplink at the link's longest delay, and gives no work to a pass before that uplink. For those earlier passes, the planner counts on the newest plan that goes up by then and that it doesn't take as missed. | That each uplink that can be reached gets a plan, and that it's sent on time. |
 | 4. The recorder | In any run, it never holds more than `recorder_bytes`. A new log pushes out nothing, and is cut short only as rule 10 requires. | |
-| 5. Assembled files | In any run, every archived portion has the bytes that were recorded, and a file that's called complete has all its portions, in order. This is for the simulated weather, which changes one byte of a frame. A CRC-32 can miss worse damage. | Reading the logs, cutting them into portions, and saving the files. |
+| 5. Assembled files | In any run, every archived portion has the bytes that were recorded, and a file that's called complete has all its portions, in order. This is for the simulated weather, which changes one byte of a frame. A CRC-32 can miss worse damage. | Reading the logs, cutting them into portions, and saving the files, which includes writing out the zeros of one that's given by `bytes`. That no save costs another file is checked in each run. |
 | 6. No silent loss | In any run, each portion ends up archived, aboard or noted as not kept. It's noted as turned away just when a reserve was all that kept it out. The final tally gives each portion its true fate, and each file the time of its last arrival. | Printing the tally, the table by priority with its peaks, and the exit code. |
 | 7. Planning again | A plan has each needed portion once, unless all the passes that it could use for it are full, and has no other. A portion is needed unless it's archived, the satellite has said that it wasn't kept, or it's expected from an earlier pass whose report is neither in nor overdue. The planner takes in all of each new report, and never forgets what wasn't kept. | That whatever a station catches reaches the planner in the end. |
 | 8. Commands | In any run, a command acts only in an uplink's first 900 seconds, and never while a fault stops all of that station's radio traffic. Its tries never go past a second that's free of faults. | That a command has to reach its station before the pass opens. That the station makes all its tries, each with its own luck in partial weather, and that the command acts at the first to get through. The order of events within that second. |
@@ -98,7 +113,7 @@ The numbers are those of the rules in NOTES.md. Two limits apply to all of them:
 | 10. Reserves | A new log takes none of the unused room that's reserved for higher priorities. It's cut short only at a portion that would take some of that room, or doesn't fit. Nothing is turned away unless a higher priority has a reserve. | That the satellite tells the planner what wasn't kept. |
 | 11. Orders | A plan carries each priority's latest reserve as of the second that it's made. The satellite starts with the reserves that aren't orders, and then keeps to those of its plan. They change only in a second in which a command can get through (rule 8), and never by an older command. | The time from which the summary says that an order was in force. |
 | 12. Bookings | A plan that's made before a pass is booked doesn't go up in it or give it work. Nor does it expect data from it, so long as plans are made in order of time. From its booking, the pass's room counts for rule 7. No command is due to be sent before its pass is booked. | That plans are made in order of time, that the data is shared out just as if the pass weren't there, and just when a booked uplink's plan is made and sent. |
-| 13. Weather | Weather of 100% in any of a frame's seconds is among the faults that decide its fate. | That a frame has the chance of its worst second, and that weather in pieces gives the same run. |
+| 13. Weather | Picking a frame's worst second never lets it escape weather of 100%, or broken equipment, in another. | That a frame has the chance of its worst second, and that weather in pieces gives the same run. |
 
 Also proved:
 
@@ -109,6 +124,7 @@ Also proved:
 Also only tested:
 
 - That slots go by that rank, that no sharing would serve it better, and that no file waits needlessly beyond a pass with room.
+- That time and memory don't grow with the bytes in a portion of zeros.
 - The network's delays and losses, reading and refusing scenarios, the counts of retries and duplicates, and the timeline.
 
 The tests use examples, and generated runs with lost, late and repeated messages. In those, a slow model (src/audit.tests) judges every plan, and another (src/replay.tests) plays the recorder and each pass second by second.
