@@ -88,7 +88,7 @@ The cost also grows with these:
 | Passes times uplinks | With half of them uplinks, 4,000 passes took 9 seconds and 400 MB, and 12,000 took 3½ minutes and 4.3 GB. |
 | Uplinks times the priorities that have reserves | 100,000 such priorities took the month to 1.5 GB. |
 | Files that compete for room, above all with deadlines | 500 files that were all waiting for 1,000 uplinks took 3 seconds, or 44 with deadlines. 4,320 files, each due in a week, in 1,000 passes that couldn't hold them all, took over 2½ minutes. |
-| The number of faults | The 40% weather took 3 seconds more when it was listed by the minute, as 360,000 faults. |
+| The number of faults | Listed by the minute, as 360,000 faults, that 40% weather took 25 seconds. |
 
 `slow/memory.py tmp/main` checks that spoiled frames and files of zeros don't take memory by their size.
 
