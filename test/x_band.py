@@ -28,9 +28,9 @@ code, summary, seconds = run({
     "recorder_bytes": 800_000_000_000,
     "files": [{"name": "a", "bytes": 800_000_000_000}],
     "stations": [{"name": "s"}],
-    "passes": [
-        {"station": "s", "start": 100, "end": 500, "bytes_per_second": 2_000_000_000, "uplink": True}
-    ],
+    "passes": [{
+        "station": "s", "start": 100, "end": 500, "bytes_per_second": 2_000_000_000, "uplink": True,
+    }],
 })
 assert code == 0 and summary == """\
 Files
