@@ -221,9 +221,48 @@ test "runs with weather that's listed in pieces" with scenarios {
   with_golden(() => expect_golden(name, 1, options))
 }
 
-// A command meets two weather faults at once. Frames meet one, with and without broken equipment.
+// A command meets two weather faults at once. In the first run, frames meet one, with and without
+// broken equipment. In the second they meet several, and the link is unreliable too.
 test "a seed keeps its luck from one release to the next" with scenarios {
-  with_golden(() => expect_golden("luck_of_a_seed", 1, "--seed 3"))
+  (name, options) = each(("luck_of_a_seed", "--seed 3"), ("luck_in_mixed_faults", "--seed 5"))
+  with_golden(() => expect_golden(name, 1, options))
+}
+
+test "a report may come long after its link is back" with scenarios {
+  with_golden(() => expect_golden("long_cut", 1))
+}
+
+test "a deadline ranks a file even if the whole file can't meet it" with scenarios {
+  with_golden(() => expect_golden("big_file_first", 1))
+}
+
+test "an important file with no deadline waits for routine ones that have them" with scenarios {
+  with_golden(() => expect_golden("important_file_waits", 0))
+}
+
+test "a fault at an unknown station exits with 2" with scenarios {
+  with_golden(() => {
+    expect run_command("fault_at_no_station.json") == refusal("no station is named troll")
+  })
+}
+
+test "each kind of file is saved, and a second run leaves them alone" with scenarios {
+  with_golden(() => {
+    for (name, log) in [("a", "0123456789"), ("b", "abcdefghij"), ("c", ""), ("d", "not used")] {
+      write_file("logs/{name}", log)
+    }
+
+    expect_golden("every_kind_of_file", 1, "--logs logs --out got")
+    if each(false, true) {
+      again = run_command("every_kind_of_file.json --logs logs --out got")
+      expect again.exit_code == 3 and again.stdout == "" and again.stderr.contains("empty")
+    }
+
+    expect read_file("got/complete/a") == "0123456789"
+    expect read_file_bytes("got/partial/b") == concat(["abcd", [0, 0, 0, 0], "ij"])
+    expect read_file("got/complete/c") == ""
+    expect read_file_bytes("got/complete/d") == List.filled(3, u8(0))
+  })
 }
 
 test "a storm that spoils gigabytes" with scenarios {
