@@ -1,9 +1,9 @@
 import sim
 import system { FakeDisk }
+import ./journal { Entry }
 import ./mission { LogFile, Pass }
 import ./samples { Kind, joined }
 import ./scenario { Invalid }
-import ./simulation { Entry }
 
 test "a complete file is the recorded one, and a partial one has zeros in its gaps" {
   kind = each(Kind.random, Kind.reserved)

@@ -1,11 +1,11 @@
 // A slow model of the satellite and the radio, which goes second by second and slot by slot, by the
 // rules in NOTES.md. It shares none of their code, and knows nothing of partial weather.
+import ./journal { Uplink }
 import ./messages { Command, Plan, Status }
 import ./mission { FileId, PassId }
 import ./portions { Portion, Run }
 import ./reserves { Reserve }
 import ./scenario { Scenario }
-import ./simulation { Uplink }
 
 pub data Slot { number: Int, portion: Portion, status: Status, is_caught: Bool }
 

@@ -1,54 +1,22 @@
-// Runs the nodes against the simulated network, and keeps a journal of what an observer would see.
-// It only keeps time and carries messages. The nodes make every decision.
+// Runs the nodes against the simulated network. It keeps time and carries messages, and tells the
+// journal and the readings of each event. The nodes make every decision.
 import ./archive { Archive }
-import ./messages { Command, Plan, Report }
+import ./journal { Contact, Entry, Event, Stretch, Uplink }
+import ./messages { Command, Report }
 import ./mission { FileId, Mission, PassId }
 import ./network { Conditions, Network }
 import ./planner { Planner }
 import ./portions { Payload, Portion, Run }
-import ./reserves { Reserve }
-import ./satellite { Burst, Intake, Satellite }
+import ./readings { Readings }
+import ./satellite { Burst, Satellite }
 import ./scenario { Scenario }
 import ./station { Station }
-
-// What came of a pass's uplink. The numbers are plans'.
-pub type Uplink =
-  | unavailable
-  | no_command
-  | spoiled(Int)
-  | delivered(Int, at: Int)
-  | overtaken(Int, at: Int)  // The satellite took the receipts, but already had a newer plan.
-
-// Portions that were sent back to back from one of a pass's slots on.
-pub data Stretch { first_slot: Int, runs: List<Run> }
-
-pub data Contact {
-  pass: PassId,
-  uplink: Uplink,
-  freed: List<Run>,
-  plan: Int?,  // The one that the pass ended on.
-  stretches: List<Stretch>,
-  caught: List<Run>,
-}
-
-pub fn Contact.sent(self) -> List<Run> { @stretches.flat_map(stretch => stretch.runs) }
-
-pub type Event =
-  | booked(PassId)
-  | recorded(file: FileId, Intake)
-  | planned(plan: Frozen<Plan>, overdue: List<PassId>)
-  | contact(Contact)
-  | reported(pass: PassId, stored: List<Run>)
-
-pub data Entry { at: Int, event: Event }
 
 pub data Outcome {
   journal: List<Entry>,
   archive: Archive,
   satellite: Satellite,
-  peak_used: Int,
-  peak_held: Map<Int, Int>,          // By priority.
-  in_force_from: Map<Reserve, Int>,  // The orders that the satellite has kept to.
+  readings: Readings,
 }
 
 type Message = command(Frozen<Command>) | report(Frozen<Report>) | acknowledgment
@@ -94,9 +62,7 @@ type World {
   agenda: Heap<Scheduled> = Heap(),
   next_sequence: Int = 0,
   journal: List<Entry> = [],
-  peak_used: Int = 0,
-  peak_held: Map<Int, Int> = Map(),
-  in_force_from: Map<Reserve, Int> = Map(),
+  readings: Readings = Readings {},
 }
   // No command, on a link or at a station, has a receipt for anything that the planner hasn't
   // stored.
@@ -224,16 +190,13 @@ pub fn run(scenario: Scenario, seed: Int) -> Outcome {
 
     world.now = next.at
     world.perform(next.action)
-    world.peak_used = max(world.peak_used, world.satellite.used)
   }
 
   Outcome {
     journal: world.journal,
     archive: world.planner.archive,
     satellite: world.satellite,
-    peak_used: world.peak_used,
-    peak_held: world.peak_held,
-    in_force_from: world.in_force_from,
+    readings: world.readings,
   }
 }
 
@@ -297,10 +260,6 @@ fn World.perform(edit self, action: Action) {
 fn World.record(edit self, file: FileId) {
   intake = @satellite.record(file, @logs[file])
   @note(:recorded(file, intake))
-
-  priority = @mission.files[file].priority
-  edit peak = @peak_held.get_or_insert(priority, 0)
-  peak = max(peak, @satellite.held_by(priority))
 }
 
 fn World.revise(edit self, carrier: PassId) {
@@ -397,12 +356,6 @@ fn World.hand_over(edit self, command: Command) -> (Uplink, List<Portion>) {
 
   number = command.plan.number
   freed = @satellite.obey(command)
-  for reserve in @satellite.reserves {
-    if reserve.ordered_at is not none and not @in_force_from.has(reserve) {
-      @in_force_from[reserve] = @now
-    }
-  }
-
   is_newest = @satellite.status().plan == number
   (if is_newest { :delivered(number, @now) } else { :overtaken(number, @now) }, freed)
 }
@@ -429,14 +382,14 @@ fn World.fly(edit self, pass: PassId, uplink: Uplink, freed: [Portion], bursts: 
     }
   }
 
-  @note_contact(Contact {
+  @note(:contact(Contact {
     pass,
     uplink,
     freed: portions.runs_of(freed.sorted()),
     plan: bursts[last].status.plan,
     stretches: bursts.map(stretch_of),
     caught: portions.runs_of(caught),
-  })
+  }))
 }
 
 fn stretch_of(burst: Burst) -> Stretch {
@@ -478,15 +431,7 @@ fn World.schedule(edit self, at: Int, take action: Action) {
   @next_sequence += 1
 }
 
-fn World.note(edit self, take event: Event) { @journal.push(Entry { at: @now, event }) }
-
-// A pass is noted where it opened, even if it had to wait for its command. That's after all else in
-// that second, apart from later passes.
-fn World.note_contact(edit self, take contact: Contact) {
-  at = @mission.passes[contact.pass].start
-  place = @journal.partition_point(entry => {
-    if entry.event is :contact(other) { other.pass < contact.pass } else { entry.at <= at }
-  })
-
-  @journal.insert(place, Entry { at, event: :contact(contact) })
+fn World.note(edit self, take event: Event) {
+  @readings.update(event, @satellite)
+  journal.add(edit @journal, @mission, @now, event)
 }

@@ -1,6 +1,7 @@
 // Checks the rules in NOTES.md on whole runs.
 import random
 import ./audit { Audit }
+import ./messages { Plan }
 import ./mission { LogFile, Pass }
 import ./network { Conditions, Fault }
 import ./replay
@@ -149,7 +150,7 @@ test "each recorded portion is always aboard or archived, with its own bytes" {
       }
 
       used = aboard.keys().sum(portion => scenario.logs[portion.file][portion.index].size)
-      expect used <= outcome.peak_used <= scenario.mission.recorder_bytes
+      expect used <= outcome.readings.peak_used <= scenario.mission.recorder_bytes
     }
 
     expect Set.of(outcome.satellite.recorder.keys()) == aboard
@@ -286,7 +287,8 @@ test "each pass goes as a second-by-second model says" {
     model = replay.play(scenario, held)
     expect world.satellite.overflowed == model.lost
     expect portions.expand(world.satellite.turned_away) == model.turned_away
-    expect world.peak_held == model.peaks and world.in_force_from == model.orders_heard
+    expect world.readings.peak_held == model.peaks
+    expect world.readings.in_force_from == model.orders_heard
     for pass, flight in model.flights {
       :contact(contact) = entries[pass].event else panic("only contacts were kept")
       expect contact.pass == pass

@@ -72,7 +72,7 @@ fn shortfall_lines(mission: Mission, file: FileTally) -> List<Text> {
 fn reserve_line(outcome: Outcome, reserve: Reserve) -> Text {
   room = "{reserve.bytes} bytes for priority {reserve.priority}"
   ordered_at = reserve.ordered_at else return "{room}: in force from the start"
-  match outcome.in_force_from.get(reserve) {
+  match outcome.readings.in_force_from.get(reserve) {
     some(at) => "{room}, ordered at {ordered_at}s: in force from {at}s"
     none => "{room}, ordered at {ordered_at}s: never in force"
   }
@@ -93,7 +93,7 @@ fn priority_table(mission: Mission, outcome: Outcome, files: [FileTally]) -> Lis
     fates = fates_by_priority[priority]
     var row: List<Text> = ["{priority}", "{fates.size}"]
     for fate in Fate.all { row.push("{fates.count(each => each == fate)}") }
-    row.push("{outcome.peak_held[priority]}")
+    row.push("{outcome.readings.peak_held[priority]}")
     rows.push(row)
   }
 
@@ -104,7 +104,7 @@ fn total_lines(outcome: Outcome, traffic: Traffic) -> List<Text> {
   duplicates =
     traffic.duplicates.sum(each => portions.total(each.runs)).with_noun("duplicate", "duplicates")
   retries = traffic.retries.with_noun("retry", "retries")
-  peak = "{outcome.peak_used} of {outcome.satellite.capacity} bytes"
+  peak = "{outcome.readings.peak_used} of {outcome.satellite.capacity} bytes"
   [
     "sent: {portion_count(traffic.sent)}, including {retries} and {duplicates}",
     "archived: {portion_count(outcome.archive.portions.size)}",

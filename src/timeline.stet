@@ -1,9 +1,9 @@
 // Tells the story of a run: each booking, log, plan, pass and report, in order.
+import ./journal { Contact, Entry }
 import ./messages { Plan }
 import ./mission { FileId, Mission, PassId }
 import ./portions { Run }
 import ./satellite { Intake }
-import ./simulation { Contact, Entry }
 import ./wording { pass_name, portion_count, portion_list }
 
 pub fn lines(mission: Mission, journal: [Entry]) -> List<Text> {

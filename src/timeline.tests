@@ -2,6 +2,7 @@ import ./mission { Pass }
 import ./network { Conditions, Fault }
 import ./samples { downlink, log_of, mission_of, uplink }
 import ./scenario { Scenario }
+import ./simulation
 
 test "a run with every kind of trouble" {
   passes = [
