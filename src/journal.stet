@@ -4,13 +4,16 @@ import ./mission { FileId, Mission, PassId }
 import ./portions { Run }
 import ./satellite { Intake }
 
-// What came of a pass's uplink. The numbers are plans'.
+// A command that got through: its plan's number, when it acted, and what its receipts freed.
+pub data Heard { plan: Int, at: Int, freed: List<Run> = [] }
+
+// What came of a pass's uplink.
 pub type Uplink =
   | unavailable
   | no_command
-  | spoiled(Int)
-  | delivered(Int, at: Int)
-  | overtaken(Int, at: Int)  // The satellite took the receipts, but already had a newer plan.
+  | spoiled(plan: Int)
+  | delivered(Heard)
+  | overtaken(Heard)  // The satellite took the receipts, but already had a newer plan.
 
 // Portions that were sent back to back from one of a pass's slots on.
 pub data Stretch { first_slot: Int, runs: List<Run> }
@@ -18,13 +21,16 @@ pub data Stretch { first_slot: Int, runs: List<Run> }
 pub data Contact {
   pass: PassId,
   uplink: Uplink,
-  freed: List<Run>,
-  plan: Int?,  // The one that the pass ended on.
-  stretches: List<Stretch>,
-  caught: List<Run>,
+  plan: Int? = none,  // The one that the pass ended on.
+  stretches: List<Stretch> = [],
+  caught: List<Run> = [],
 }
 
 pub fn Contact.sent(self) -> List<Run> { @stretches.flat_map(stretch => stretch.runs) }
+
+pub fn Contact.freed(self) -> List<Run> {
+  if @uplink is :delivered(heard) | :overtaken(heard) { heard.freed } else { [] }
+}
 
 pub type Event =
   | booked(PassId)

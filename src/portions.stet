@@ -68,17 +68,19 @@ pub fn expand(runs: [Run]) -> List<Portion> {
 // Joins neighbors into runs, and keeps their order.
 pub fn runs_of(portions: [Portion]) -> List<Run> {
   var runs = List<Run>()
-  for portion in portions {
-    if runs.last() is some(last)
-        and last.file == portion.file
-        and last.first + last.count == portion.index {
-      runs[runs.size - 1].count += 1
-    } else {
-      runs.push(Run { file: portion.file, first: portion.index, count: 1 })
-    }
-  }
-
+  for portion in portions { add_to_runs(edit runs, portion) }
   runs
+}
+
+// Puts a portion at the end, as part of the last run if it comes next in that.
+pub fn add_to_runs(edit runs: List<Run>, portion: Portion) {
+  if runs.last() is some(last)
+      and last.file == portion.file
+      and last.first + last.count == portion.index {
+    runs[runs.size - 1].count += 1
+  } else {
+    runs.push(Run { file: portion.file, first: portion.index, count: 1 })
+  }
 }
 
 // The runs of those of a file's `count` portions whose indexes pass the test.

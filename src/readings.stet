@@ -19,9 +19,9 @@ pub fn Readings.update(edit self, event: Event, satellite: Satellite) {
       edit peak = @peak_held.get_or_insert(priority, 0)
       peak = max(peak, satellite.held_by(priority))
     }
-    :contact(Contact { uplink: :delivered(_, at), .. }) => for reserve in satellite.reserves {
+    :contact(Contact { uplink: :delivered(heard), .. }) => for reserve in satellite.reserves {
       if reserve.ordered_at is not none and not @in_force_from.has(reserve) {
-        @in_force_from[reserve] = at
+        @in_force_from[reserve] = heard.at
       }
     }
     else => {}

@@ -1,6 +1,6 @@
 // A slow model of the satellite and the radio, which goes second by second and slot by slot, by the
 // rules in NOTES.md. It shares none of their code, and knows nothing of partial weather.
-import ./journal { Uplink }
+import ./journal { Heard, Uplink }
 import ./messages { Command, Plan, Status }
 import ./mission { FileId, PassId }
 import ./portions { Portion, Run }
@@ -11,7 +11,6 @@ pub data Slot { number: Int, portion: Portion, status: Status, is_caught: Bool }
 
 pub data Flight {
   uplink: Uplink,
-  freed: Set<Portion> = Set(),
   plan: Int? = none,
   slots: List<Slot> = [],  // Those that aren't empty.
   heard_first: Status? = none,
@@ -54,7 +53,8 @@ pub fn play(scenario: Scenario, held: Map<PassId, Command>) -> Replay {
       is_trying =
         replay.flights[pass].uplink is :no_command | :spoiled(_) and now < window.start + 900
       if is_trying and held.get(pass) is some(command) { replay.try_command(pass, command, now) }
-      if now == window.start or (replay.flights[pass].uplink is :delivered(_, at) and at == now) {
+      if now == window.start
+          or (replay.flights[pass].uplink is :delivered(heard) and heard.at == now) {
         replay.settle(pass, now)
       }
     }
@@ -107,19 +107,21 @@ fn Replay.try_command(edit self, pass: PassId, command: Command, now: Int) {
     return
   }
 
+  var freed = List<Portion>()
   for receipt in command.receipts {
-    if @aboard.swap_remove(receipt.portion()) { @flights[pass].freed.add(receipt.portion()) }
+    if @aboard.swap_remove(receipt.portion()) { freed.push(receipt.portion()) }
   }
 
+  heard = Heard { plan: number, at: now, freed: portions.runs_of(freed.sorted()) }
   if number > (@plan?.number else 0) {
     for order in command.plan.reserves {
       if not @in_force().has(order) { @orders_heard[order] = now }
     }
 
     @plan = command.plan.value
-    @flights[pass].uplink = :delivered(number, now)
+    @flights[pass].uplink = :delivered(heard)
   } else {
-    @flights[pass].uplink = :overtaken(number, now)
+    @flights[pass].uplink = :overtaken(heard)
   }
 }
 

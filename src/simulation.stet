@@ -1,12 +1,14 @@
 // Runs the nodes against the simulated network. It keeps time and carries messages, and tells the
 // journal and the readings of each event. The nodes make every decision.
+part flight
+
 import ./archive { Archive }
-import ./journal { Contact, Entry, Event, Stretch, Uplink }
+import ./journal { Contact, Entry, Event, Heard, Stretch, Uplink }
 import ./messages { Command, Report }
-import ./mission { FileId, Mission, PassId }
+import ./mission { FileId, Mission, Pass, PassId }
 import ./network { Conditions, Network }
 import ./planner { Planner }
-import ./portions { Payload, Portion, Run }
+import ./portions { Payload, Portion }
 import ./readings { Readings }
 import ./satellite { Burst, Satellite }
 import ./scenario { Scenario }
@@ -21,9 +23,6 @@ pub data Outcome {
 
 type Message = command(Frozen<Command>) | report(Frozen<Report>) | acknowledgment
 
-// A pass that opened without its command, which will get through on a later try.
-data LateUplink { pass: PassId, command: Command, opening: Burst }
-
 type Action =
   | book(PassId)
   | record(FileId)
@@ -32,11 +31,12 @@ type Action =
   | deliver(PassId, Message)
   | revise(PassId)
   | send_command(PassId, Frozen<Command>)
-  | get_through(Frozen<LateUplink>)
+  | get_through(Frozen<Upload>)
   | open(PassId)
 
-// Within one second, bookings come first, news travels before plans are made, and plans and late
-// commands come before passes open.
+// Within one second, bookings come first, news travels before plans are made, and plans come before
+// passes open. A command acts before any pass that's still to open, so even one that gets through
+// at its first try governs the later passes of that second.
 table phase(action: Action) -> Int {
   :book(_)                          => 0
   :record(_) or :close(_) or :send_report(_) or :deliver(_, _) => 1
@@ -82,7 +82,7 @@ type World {
 
   claim every next in @agenda.items() { has_no_repeats(next.action) }
 
-  // A late command is due in a second in which it can get through.
+  // A command is due at the satellite in a second in which it can get through.
   claim every next in @agenda.items() {
     is_possible(next.action, next.at, @mission, @network.conditions)
   }
@@ -134,7 +134,7 @@ spec fn World.will_record(self, file: FileId) -> Bool {
 spec fn is_backed_by(action: Action, archive: Archive) -> Bool {
   match action {
     :send_command(_, command) | :deliver(_, :command(command)) => command.is_backed_by(archive)
-    :get_through(late) => late.command.is_backed_by(archive)
+    :get_through(upload) => upload.command.is_backed_by(archive)
     else => true
   }
 }
@@ -142,7 +142,7 @@ spec fn is_backed_by(action: Action, archive: Archive) -> Bool {
 spec fn is_true_to(action: Action, logs: [List<Payload>]) -> Bool {
   match action {
     :deliver(_, :report(report)) => report.is_true_to(logs)
-    :get_through(late) => late.opening.is_true_to(logs)
+    :get_through(upload) => upload.is_true_to(logs)
     else => true
   }
 }
@@ -150,7 +150,7 @@ spec fn is_true_to(action: Action, logs: [List<Payload>]) -> Bool {
 spec fn has_no_repeats(action: Action) -> Bool {
   match action {
     :send_command(_, command) | :deliver(_, :command(command)) => command.plan.has_no_repeats()
-    :get_through(late) => late.command.plan.has_no_repeats() and late.opening.has_no_repeats()
+    :get_through(upload) => upload.has_no_repeats()
     else => true
   }
 }
@@ -166,7 +166,7 @@ spec fn can_get_through(pass: PassId, at: Int, mission: Mission, conditions: [Co
 }
 
 spec fn is_possible(action: Action, at: Int, mission: Mission, conditions: [Conditions]) -> Bool {
-  action is not :get_through(late) or can_get_through(late.pass, at, mission, conditions)
+  action is not :get_through(upload) or can_get_through(upload.pass, at, mission, conditions)
 }
 
 // Runs until every pass is over and every report is acknowledged.
@@ -236,8 +236,7 @@ fn World.perform(edit self, action: Action) {
   // in which a command can get through.
   claim identical(@satellite, old @satellite) or match action {
     :record(_) => @satellite.reserves == old @satellite.reserves
-    :open(pass) => can_get_through(pass, @now, @mission, @network.conditions)
-    :get_through(late) => can_get_through(late.pass, @now, @mission, @network.conditions)
+    :get_through(upload) => can_get_through(upload.pass, @now, @mission, @network.conditions)
     else => false
   }
 
@@ -246,7 +245,7 @@ fn World.perform(edit self, action: Action) {
     :record(file) => @record(file)
     :revise(pass) => @revise(pass)
     :send_command(pass, command) => @send(pass, :command(command))
-    :get_through(late) => @get_through(late)
+    :get_through(upload) => @get_through(upload)
     :open(pass) => @open(pass)
     :close(pass) => {
       @station_of(pass).close(pass)
@@ -291,122 +290,6 @@ fn World.deliver(edit self, pass: PassId, message: Message) {
       @send(pass, :acknowledgment)
     }
   }
-}
-
-// Plays a whole pass as it opens, unless its command will get through later. The station tells
-// nobody until it closes.
-fn World.open(edit self, pass: PassId) {
-  held = @station_of(pass).open(pass)
-  (uplink, freed) = @send_up(pass, held) else return
-  @fly(pass, uplink, freed, [@satellite.open(pass)])
-}
-
-// Also returns the portions that the command freed. Returns none if it's left to get through later.
-fn World.send_up(edit self, pass: PassId, held: Command?) -> (Uplink, List<Portion>)? {
-  proved require held is not some(command) or command.is_backed_by(@planner.archive)
-  proved require held is not some(command) or command.plan.has_no_repeats()
-
-  // The satellite is told nothing, unless the pass has an uplink and the command gets through now.
-  claim identical(@satellite, old @satellite)
-    or (@mission.passes[pass].has_uplink
-      and result is some((:delivered(_, at) | :overtaken(_, at), _))
-      and at == @now)
-
-  window = @mission.passes[pass]
-  if not window.has_uplink { return (:unavailable, []) }
-  command = held else return (:no_command, [])
-  at = @network.first_heard(window.station, window.start, station.gives_up_at(window))
-    else return (:spoiled(command.plan.number), [])
-  if at == @now { return @hand_over(command) }
-
-  // Passes open in order, so commands that get through in the same second act in that order too.
-  @schedule(at, :get_through(Frozen.of(LateUplink {
-    pass,
-    command,
-    opening: @satellite.open(pass),
-  })))
-
-  none
-}
-
-fn World.get_through(edit self, late: LateUplink) {
-  proved require late.command.is_backed_by(@planner.archive) and late.opening.is_true_to(@logs)
-  proved require late.command.plan.has_no_repeats() and late.opening.has_no_repeats()
-
-  (uplink, freed) = @hand_over(late.command)
-  if uplink is :overtaken(_, _) {
-    @fly(late.pass, uplink, freed, [late.opening])
-  } else {
-    (early, rest) = @satellite.change_over(@mission, late.pass, late.opening, @now)
-    @fly(late.pass, uplink, freed, [early, rest])
-  }
-}
-
-// Gives the satellite a command that has got through. Also returns the portions that it freed.
-fn World.hand_over(edit self, command: Command) -> (Uplink, List<Portion>) {
-  proved require command.is_backed_by(@planner.archive) and command.plan.has_no_repeats()
-
-  claim result.0 is :delivered(_, at) | :overtaken(_, at) and at == @now
-
-  // A plan that's called delivered is the one that the satellite now follows.
-  claim if result.0 is :delivered(number, _) { @satellite.status().plan == number }
-  claim if result.0 is :overtaken(number, _) {
-    @satellite.status().plan is some(followed) and followed > number
-  }
-
-  number = command.plan.number
-  freed = @satellite.obey(command)
-  is_newest = @satellite.status().plan == number
-  (if is_newest { :delivered(number, @now) } else { :overtaken(number, @now) }, freed)
-}
-
-// Sends down all of a pass, which has two bursts if its plan changed partway, and otherwise one.
-fn World.fly(edit self, pass: PassId, uplink: Uplink, freed: [Portion], bursts: [Burst]) {
-  proved require every burst in bursts { burst.is_true_to(@logs) }
-
-  // No pass sends the same portion twice.
-  proved require every portion: Portion { bursts.sum(burst => burst.copies(portion)) <= 1 }
-
-  window = @mission.passes[pass]
-  last = bursts.size - 1
-  var caught = List<Portion>()
-  for index, burst in bursts {
-    received = @send_down(pass, burst)
-    caught.extend(received)
-
-    // The status goes down with every frame, and by itself in the first and last seconds.
-    if not received.is_empty()
-        or (index == 0 and @network.is_heard(window.station, window.start))
-        or (index == last and @network.is_heard(window.station, window.end - 1)) {
-      @station_of(pass).hear_status(pass, burst.status)
-    }
-  }
-
-  @note(:contact(Contact {
-    pass,
-    uplink,
-    freed: portions.runs_of(freed.sorted()),
-    plan: bursts[last].status.plan,
-    stretches: bursts.map(stretch_of),
-    caught: portions.runs_of(caught),
-  }))
-}
-
-fn stretch_of(burst: Burst) -> Stretch {
-  Stretch { first_slot: burst.first_slot, runs: portions.runs_of(burst.portions()) }
-}
-
-// Returns the portions that the station caught.
-fn World.send_down(edit self, pass: PassId, burst: Burst) -> List<Portion> {
-  proved require burst.is_true_to(@logs)
-
-  var caught = List<Portion>()
-  for position, reception in @network.downlink(@mission, pass, burst.first_slot, burst.frames) {
-    frame = reception.apply(burst.frames[position]) else continue
-    if @station_of(pass).hear_frame(pass, frame) { caught.push(frame.portion) }
-  }
-
-  caught
 }
 
 // Puts a message, going either way, on the link between the planner and the pass's station.

@@ -4,6 +4,7 @@ import ./audit { Audit }
 import ./messages { Plan }
 import ./mission { LogFile, Pass }
 import ./network { Conditions, Fault }
+import ./portions { Run }
 import ./replay
 import ./samples { Kind, booked_scenario, downlink, log_of, mission_of, random_scenario, uplink }
 
@@ -21,7 +22,7 @@ fn Contact.slots_used(self) -> List<Int> {
 fn Outcome.in_order_of_effect(self) -> List<Entry> {
   @journal.sorted_by(entry => {
     :contact(contact) = entry.event else return (entry.at, 0)
-    (if contact.uplink is :delivered(_, at) | :overtaken(_, at) { at } else { entry.at }, 1)
+    (if contact.uplink is :delivered(heard) | :overtaken(heard) { heard.at } else { entry.at }, 1)
   })
 }
 
@@ -72,10 +73,10 @@ test "a plan uses a report that comes in the same second, but not one that comes
 
 test "a command is tried in each second of its pass, 900 times at most" {
   (end, clear_at, expected) = each(
-    (110, 101, Uplink.delivered(1, 101)),
-    (110, 109, Uplink.delivered(1, 109)),
+    (110, 101, Uplink.delivered(Heard { plan: 1, at: 101 })),
+    (110, 109, Uplink.delivered(Heard { plan: 1, at: 109 })),
     (110, 110, Uplink.spoiled(1)),
-    (2000, 999, Uplink.delivered(1, 999)),
+    (2000, 999, Uplink.delivered(Heard { plan: 1, at: 999 })),
     (2000, 1000, Uplink.spoiled(1)),
   )
   outcome = four_portions([Pass { ..uplink(100), end }], [radio_off(100, clear_at)])
@@ -142,7 +143,7 @@ test "each recorded portion is always aboard or archived, with its own bytes" {
         :recorded(file, intake) =>
           aboard.extend(portions.expand([Run { file, first: 0, count: intake.kept }]))
         :reported(_, stored) => archived.extend(portions.expand(stored))
-        :contact(contact) => for portion in portions.expand(contact.freed) {
+        :contact(contact) => for portion in portions.expand(contact.freed()) {
           expect archived.has(portion) and scenario.mission.passes[contact.pass].has_uplink
           expect aboard.swap_remove(portion)
         }
@@ -256,7 +257,7 @@ test "a report has the last status that its station heard" {
   var seen = Set<(Int?, Int?)>()  // The plans of the last frame that was caught, and of the report.
   for seed in 0..1000 {
     contact = run(scenario, seed).contacts()[1]
-    if contact.uplink != :delivered(2, 201) { continue }
+    if contact.uplink is not :delivered(Heard { plan: 2, at: 201, .. }) { continue }
     last =
       portions.expand(contact.caught).last().map(portion => if portion.index < 2 { 1 } else { 2 })
     seen.add((last, audited(scenario, seed).reports[1].status?.plan))
@@ -294,7 +295,6 @@ test "each pass goes as a second-by-second model says" {
       expect contact.pass == pass
         and contact.uplink == flight.uplink
         and contact.plan == flight.plan
-      expect Set.of(portions.expand(contact.freed)) == flight.freed
       expect contact.slots_used() == flight.slots.map(slot => slot.number)
       expect portions.expand(contact.sent()) == flight.slots.map(slot => slot.portion)
       expect portions.expand(contact.caught)
@@ -325,8 +325,8 @@ test "an uplink frees all that was archived when its plan was made" {
       match entry.event {
         :reported(_, stored) => unfreed.extend(portions.expand(stored))
         :planned(plan, _) => owed[plan.carrier] = unfreed
-        :contact(contact) => if contact.uplink is :delivered(_, _) | :overtaken(_, _) {
-          freed = Set.of(portions.expand(contact.freed))
+        :contact(contact) => if contact.uplink is :delivered(_) | :overtaken(_) {
+          freed = Set.of(portions.expand(contact.freed()))
           expect freed == owed[contact.pass].intersection(unfreed)
           unfreed = unfreed.difference(freed)
         }
@@ -346,12 +346,8 @@ test "with no faults, every plan arrives, and no portion is sent twice" {
       :planned(plan, overdue) = entry.event else continue
       is_overtaken = contacts[..plan.carrier].any(contact => (contact.plan else 0) > plan.number)
       start = scenario.mission.passes[plan.carrier].start
-      expected: Uplink = if is_overtaken {
-        :overtaken(plan.number, start)
-      } else {
-        :delivered(plan.number, start)
-      }
-
+      heard = Heard { plan: plan.number, at: start, freed: contacts[plan.carrier].freed() }
+      expected: Uplink = if is_overtaken { :overtaken(heard) } else { :delivered(heard) }
       expect contacts[plan.carrier].uplink == expected and overdue.is_empty()
     }
 

@@ -1,5 +1,5 @@
 // Tells the story of a run: each booking, log, plan, pass and report, in order.
-import ./journal { Contact, Entry }
+import ./journal { Contact, Entry, Heard }
 import ./messages { Plan }
 import ./mission { FileId, Mission, PassId }
 import ./portions { Run }
@@ -80,18 +80,19 @@ fn contact_lines(mission: Mission, contact: Contact) -> List<Text> {
   match contact.uplink {
     :unavailable => {}
     :no_command => output.push("uplink: no command reached the station in time")
-    :spoiled(number) => output.push("uplink: plan {number} didn't get through")
-    :delivered(number, at) =>
-      output.push("uplink: plan {number} is aboard{time_if_late(at, start)}")
-    :overtaken(number, at) => output.push(
-      "uplink: plan {number} got through{time_if_late(at, start)}, but a newer one is aboard"
+    :spoiled(plan) => output.push("uplink: plan {plan} didn't get through")
+    :delivered(Heard { plan, at, .. }) =>
+      output.push("uplink: plan {plan} is aboard{time_if_late(at, start)}")
+    :overtaken(Heard { plan, at, .. }) => output.push(
+      "uplink: plan {plan} got through{time_if_late(at, start)}, but a newer one is aboard"
     )
   }
 
+  freed = contact.freed()
   caught = Set.of(portions.expand(contact.caught))
   missed =
     portions.runs_of(portions.expand(contact.sent()).filter(portion => not caught.has(portion)))
-  for (label, runs) in [("freed", contact.freed), ("caught", contact.caught), ("missed", missed)] {
+  for (label, runs) in [("freed", freed), ("caught", contact.caught), ("missed", missed)] {
     if not runs.is_empty() { output.push("{label}: {portion_list(mission, runs)}") }
   }
 
