@@ -104,25 +104,3 @@ fn World.send_down(edit self, burst: Burst, status_seconds: [Int], edit contact:
   contact.plan = burst.status.plan
   contact.stretches.push(Stretch { first_slot: burst.first_slot, runs: sent })
 }
-
-spec fn Upload.is_true_to(self, logs: [List<Payload>]) -> Bool {
-  @opening is not some(burst) or burst.is_true_to(logs)
-}
-
-spec fn Upload.has_no_repeats(self) -> Bool {
-  @command.plan.has_no_repeats() and (@opening is not some(burst) or burst.has_no_repeats())
-}
-
-spec fn Downlink.is_true_to(self, logs: [List<Payload>]) -> Bool {
-  match self {
-    :steady(burst) => burst.is_true_to(logs)
-    :changed(early, rest) => early.is_true_to(logs) and rest.is_true_to(logs)
-  }
-}
-
-spec fn Downlink.copies(self, portion: Portion) -> Int {
-  match self {
-    :steady(burst) => burst.copies(portion)
-    :changed(early, rest) => early.copies(portion) + rest.copies(portion)
-  }
-}
