@@ -1,3 +1,4 @@
+import ./faults { Trouble }
 import ./portions { Portion }
 import ./samples { downlink, mission_of }
 

@@ -1,7 +1,7 @@
 // Small missions for the tests.
 import random
+import ./faults { Conditions, Fault, Trouble }
 import ./mission { LogFile, Mission, Pass, Site }
-import ./network { Conditions, Fault, Trouble }
 import ./portions { Payload, Run }
 import ./reserves { Reserve }
 import ./scenario { Scenario }

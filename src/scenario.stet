@@ -1,7 +1,7 @@
 // Reads a scenario from JSON. README.md describes the format.
 import json { Json }
+import ./faults { Conditions, Fault, LinkLoss, Percent, Trouble }
 import ./mission { ByteCount, LogFile, Mission, Pass, PortionBytes, Rate, Seconds, Site }
-import ./network { Conditions, Fault, LinkLoss, Percent, Trouble }
 import ./portions { Payload }
 import ./reserves { Reserve }
 

@@ -3,10 +3,11 @@
 part flight, proofs/simulation
 
 import ./archive { Archive }
+import ./faults { Conditions }
 import ./journal { Contact, Entry, Event, Heard, Stretch, Uplink }
 import ./messages { Command, Report }
 import ./mission { FileId, Mission, Pass, PassId }
-import ./network { Conditions, Network }
+import ./network { Network }
 import ./planner { Planner }
 import ./portions { Payload, Portion }
 import ./readings { Readings }

@@ -1,9 +1,9 @@
 // Checks the rules in NOTES.md on whole runs.
 import random
+import ./faults { Conditions, Fault }
 import ./audit { Audit }
 import ./messages { Plan }
 import ./mission { LogFile, Pass }
-import ./network { Conditions, Fault }
 import ./portions { Run }
 import ./replay
 import ./samples { Kind, booked_scenario, downlink, log_of, mission_of, random_scenario, uplink }

@@ -1,5 +1,5 @@
+import ./faults { Conditions, Fault }
 import ./mission { Pass }
-import ./network { Conditions, Fault }
 import ./reserves { Reserve }
 import ./samples {
   Kind, downlink, log_of, mission_of, patchy_scenario, random_scenario, run, uplink,

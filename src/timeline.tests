@@ -1,5 +1,5 @@
+import ./faults { Conditions, Fault }
 import ./mission { Pass }
-import ./network { Conditions, Fault }
 import ./samples { downlink, log_of, mission_of, uplink }
 import ./scenario { Scenario }
 import ./simulation
