@@ -13,23 +13,6 @@ pub type Trouble =
 
 pub data Fault { trouble: Trouble, start: Seconds, end: Seconds } where start < end
 
-// What goes wrong at one station. No node can see this.
-pub data Conditions { loss: LinkLoss = 0, duplication: Percent = 0, faults: List<Fault> = [] }
-
-// No fault stops all of the radio's traffic in this second.
-pub spec fn Conditions.may_hear(self, at: Int) -> Bool {
-  every fault in @faults {
-    not (fault.start <= at < fault.end and fault.trouble is :equipment | :weather(100))
-  }
-}
-
-// No fault stops any of it.
-pub spec fn Conditions.must_hear(self, at: Int) -> Bool {
-  every fault in @faults {
-    not (fault.start <= at < fault.end) or fault.trouble is :link | :weather(0)
-  }
-}
-
 pub fn Fault.overlaps(self, from: Int, until: Int) -> Bool { @start < until and from < @end }
 
 pub fn Fault.is_weather(self) -> Bool { @trouble is :weather(_) }
@@ -38,6 +21,38 @@ pub fn Fault.garbles(self) -> Percent {
   if @trouble is :weather(loss) { loss } else { 0 }
 }
 
-pub spec fn Fault.stops_all(self, from: Int, until: Int) -> Bool {
-  @overlaps(from, until) and @trouble is :equipment | :weather(100)
+// While it lasts, nothing gets through by radio.
+pub spec fn Fault.stops_all(self) -> Bool { @trouble is :equipment | :weather(100) }
+
+// It never keeps anything from getting through by radio.
+pub spec fn Fault.stops_nothing(self) -> Bool { @trouble is :link | :weather(0) }
+
+// The faults that cover any second from `from`, and before `until`, as they're listed.
+pub fn during(faults: [Fault], from: Int, until: Int) -> List<Fault> {
+  var met = List<Fault>()
+  refill(edit met, faults, from, until)
+  met
+}
+
+// The same, for a loop that reuses its list.
+pub fn refill(edit met: List<Fault>, faults: [Fault], from: Int, until: Int) {
+  claim met == faults.filter(fault => fault.overlaps(from, until))
+
+  met.clear()
+  for fault in faults {
+    if fault.overlaps(from, until) { met.push(fault) }
+  }
+}
+
+// What goes wrong at one station. No node can see this.
+pub data Conditions { loss: LinkLoss = 0, duplication: Percent = 0, faults: List<Fault> = [] }
+
+// No fault stops all of the radio's traffic in this second.
+pub spec fn Conditions.may_hear(self, at: Int) -> Bool {
+  every fault in @faults { not (fault.start <= at < fault.end and fault.stops_all()) }
+}
+
+// No fault stops any of it.
+pub spec fn Conditions.must_hear(self, at: Int) -> Bool {
+  every fault in @faults { not (fault.start <= at < fault.end) or fault.stops_nothing() }
 }

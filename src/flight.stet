@@ -86,9 +86,10 @@ fn World.send_down(edit self, burst: Burst, status_seconds: [Int], edit contact:
   proved require burst.is_true_to(@logs)
 
   pass = contact.pass
+  channel = @network.channel(@mission, pass)
   var has_caught_any = false
-  for position, reception in @network.downlink(@mission, pass, burst.first_slot, burst.frames) {
-    frame = reception.apply(burst.frames[position]) else continue
+  for position, sent in burst.frames {
+    frame = @network.downlink(@mission, channel, burst.first_slot + position, sent) else continue
     if @station_of(pass).hear_frame(pass, frame) {
       portions.add_to_runs(edit contact.caught, frame.portion)
       has_caught_any = true
@@ -100,7 +101,7 @@ fn World.send_down(edit self, burst: Burst, status_seconds: [Int], edit contact:
     @station_of(pass).hear_status(pass, burst.status)
   }
 
-  sent = portions.runs_of(burst.portions())
+  runs = portions.runs_of(burst.portions())
   contact.plan = burst.status.plan
-  contact.stretches.push(Stretch { first_slot: burst.first_slot, runs: sent })
+  contact.stretches.push(Stretch { first_slot: burst.first_slot, runs })
 }

@@ -71,7 +71,13 @@ pub fn Mission.slots_begun(self, pass: PassId, now: Int) -> Int {
   min(((now - window.start) * window.bytes_per_second).ceil_div(@portion_bytes), @slots(pass))
 }
 
-// The time by which the frame in one of a pass's slots has been sent. Frames go back to back.
+// The second in which one of a pass's slots begins. Frames go back to back.
+pub fn Mission.slot_start(self, pass: PassId, slot: Int) -> Int {
+  window = @passes[pass]
+  window.start + slot * @portion_bytes / window.bytes_per_second
+}
+
+// The time by which the frame in that slot has been sent.
 pub fn Mission.slot_end(self, pass: PassId, slot: Int) -> Int {
   window = @passes[pass]
   window.start + ((slot + 1) * @portion_bytes).ceil_div(window.bytes_per_second)

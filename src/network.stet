@@ -4,7 +4,7 @@ part radio
 
 import crc
 import random
-import ./faults { Conditions, Fault, Percent }
+import ./faults { Conditions, Fault, Percent, during, refill }
 import ./messages { Frame }
 import ./mission { Mission, Pass, PassId, StationId }
 import ./portions { Contents }

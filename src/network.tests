@@ -7,13 +7,15 @@ fn sample() -> Mission { mission_of([], [downlink(100)]) }
 
 fn under(conditions: Conditions) -> Network { Network([conditions, conditions], 1) }
 
-fn during(trouble: Trouble, start: Int, end: Int) -> Network {
+fn with_fault(trouble: Trouble, start: Int, end: Int) -> Network {
   under(Conditions { faults: [Fault { trouble, start, end }] })
 }
 
 fn Network.arriving(edit self, mission: Mission, first_slot: Int, frames: [Frame]) -> List<Frame> {
-  receptions = @downlink(mission, 0, first_slot, frames)
-  List.filled_by(frames.size, at => receptions[at].apply(frames[at])).filter_map(frame => frame)
+  channel = @channel(mission, 0)
+  List
+    .filled_by(frames.size, at => @downlink(mission, channel, first_slot + at, frames[at]))
+    .filter_map(frame => frame)
 }
 
 // Each frame that arrives, and whether it's intact.
@@ -38,7 +40,7 @@ test "losses and repeats come about as often as their percentages say" {
   percent = each(10, 50, 90)
   var lossy = under(Conditions { loss: percent })
   var repeating = under(Conditions { duplication: percent })
-  var stormy = during(:weather(percent), 0, 1)
+  var stormy = with_fault(:weather(percent), 0, 1)
   var lost = 0, repeated = 0, garbled = 0
   for _ in 0..10_000 {
     if lossy.arrivals(sample(), 0, 0).is_empty() { lost += 1 }
@@ -51,27 +53,27 @@ test "losses and repeats come about as often as their percentages say" {
 }
 
 test "a cut link loses what leaves or arrives meanwhile" {
-  var network = during(:link, 100, 200)
+  var network = with_fault(:link, 100, 200)
   expect [94, 95, 199, 200].map(now => network.arrivals(sample(), 0, now)) == [[99], [], [], [205]]
 }
 
 test "a fault spoils just the frames that it touches" {
-  expect received(during(:equipment, 0, 105)) == [(1, true)]
-  expect received(during(:equipment, 104, 106)) == []
-  expect received(during(:weather(100), 105, 200)) == [(0, true), (1, false)]
-  expect received(during(each(:weather(0), :link), 0, 200)) == [(0, true), (1, true)]
+  expect received(with_fault(:equipment, 0, 105)) == [(1, true)]
+  expect received(with_fault(:equipment, 104, 106)) == []
+  expect received(with_fault(:weather(100), 105, 200)) == [(0, true), (1, false)]
+  expect received(with_fault(each(:weather(0), :link), 0, 200)) == [(0, true), (1, true)]
 }
 
 test "a damaged portion of zeros has the wrong bytes, and fails its checksum" {
   sent = Frame(Portion { file: 0, index: 0 }, portions.zeros(10, 10)[0])
-  var network = during(:weather(100), 0, 200)
+  var network = with_fault(:weather(100), 0, 200)
   [frame] = network.arriving(sample(), 0, [sent]) else panic("a damaged frame still arrives")
   expect not frame.is_intact() and samples.joined([frame.payload]) != samples.joined([sent.payload])
 }
 
 test "a frame meets the faults of its own slot, even if the slots before it are empty" {
   frames: List<Frame> = [Frame(Portion { file: 0, index: 0 }, portions.payload_of([1]))]
-  var network = during(:equipment, 100, 105)
+  var network = with_fault(:equipment, 100, 105)
   expect network.arriving(sample(), 0, frames) == []
   expect network.arriving(sample(), 1, frames) == frames
 }
@@ -137,12 +139,12 @@ test "a frame's luck doesn't depend on where the weather's pieces are listed" {
 }
 
 test "weather and equipment stop commands too" {
-  var network = during(each(:equipment, :weather(100)), 100, 101)
+  var network = with_fault(each(:equipment, :weather(100)), 100, 101)
   expect [99, 100, 101].map(now => network.is_heard(0, now)) == [true, false, true]
 }
 
 test "each try at a command has its own luck" {
-  var network = during(:weather(50), 0, 100)
+  var network = with_fault(:weather(50), 0, 100)
   times = List.filled_by(8000, _ => network.first_heard(0, 0, 3))
 
   // 200 is at least four standard deviations.

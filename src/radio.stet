@@ -1,14 +1,15 @@
 // The radio between the satellite and a station, during a pass.
 part of network
 
+// What becomes of a command, a status or a frame.
 type Signal = clear | garbled | silent
 
-// What becomes of a frame. It holds no damaged copy, since a storm may spoil a whole pass.
-pub type Reception = whole | damaged(at: Int) | missed
+// The radio during one pass. It has just that pass's faults, so that each frame has few to search.
+pub type Channel { pass: PassId, faults: List<Fault> }
 
 // Whether a status that's sent by radio in this second gets through.
 pub fn Network.is_heard(edit self, station: StationId, now: Int) -> Bool {
-  signal(edit @rng, @conditions[station].faults, now, now + 1) is :clear
+  signal(edit @rng, during(@conditions[station].faults, now, now + 1)) is :clear
 }
 
 // When a command gets through, if it's tried in each second from `from`, and before `until`.
@@ -18,68 +19,53 @@ pub fn Network.first_heard(edit self, station: StationId, from: Int, until: Int)
   // It never waits beyond a second that's free of faults.
   claim every at in from..(result else until) { not @conditions[station].must_hear(at) }
 
-  faults = @conditions[station].faults.filter(fault => fault.overlaps(from, until))
+  faults = during(@conditions[station].faults, from, until)
+  var met = List<Fault>()
   for at in from..until {
-    if signal(edit @rng, faults, at, at + 1) is :clear { return at }
+    refill(edit met, faults, at, at + 1)
+    if signal(edit @rng, met) is :clear { return at }
   }
 
   none
 }
 
-// What becomes of each of the frames that are sent back to back from one of a pass's slots on.
+pub fn Network.channel(self, mission: Mission, pass: PassId) -> Channel {
+  Pass { station, start, end, .. } = mission.passes[pass]
+  Channel { pass, faults: during(@conditions[station].faults, start, end) }
+}
+
+// What reaches the station of a frame that's sent in one of a pass's slots.
 pub fn Network.downlink(
   edit self,
   mission: Mission,
-  pass: PassId,
-  first_slot: Int,
-  frames: [Frame],
-) -> List<Reception> {
-  Pass { station, start, end, bytes_per_second, .. } = mission.passes[pass]
-  faults = @conditions[station].faults.filter(fault => fault.overlaps(start, end))
-  var receptions = List<Reception>()
-  for position, frame in frames {
-    slot = first_slot + position
-    from = start + slot * mission.portion_bytes / bytes_per_second
-    until = mission.slot_end(pass, slot)
-    if until > end { panic("no pass is assigned more than its window can carry") }
-    receptions.push(match signal(edit @rng, deciding_faults(faults, from, until), from, until) {
-      :clear => :whole
-      // The draw is over the whole portion, so that zeros have the same luck as a real log.
-      :garbled => :damaged(@rng.below(frame.payload.size) % frame.payload.head.size)
-      :silent => :missed
-    })
-  }
-
-  receptions
-}
-
-// What reaches the station of a frame that was sent.
-pub fn Reception.apply(self, sent: Frame) -> Frame? {
+  channel: Channel,
+  slot: Int,
+  sent: Frame,
+) -> Frame? {
   // A frame either arrives as it was sent, or fails its checksum.
   claim if sent.is_intact() and result is some(frame) { frame == sent or not frame.is_intact() }
 
-  match self {
-    :whole => sent
-    :damaged(at) => garble(sent, at)
-    :missed => none
+  from = mission.slot_start(channel.pass, slot)
+  until = mission.slot_end(channel.pass, slot)
+  if until > mission.passes[channel.pass].end {
+    panic("no pass is assigned more than its window can carry")
+  }
+
+  match signal(edit @rng, deciding_faults(channel.faults, from, until)) {
+    :clear => sent
+    // The draw is over the whole portion, so that zeros have the same luck as a real log.
+    :garbled => garble(sent, @rng.below(sent.payload.size) % sent.payload.head.size)
+    :silent => none
   }
 }
 
-// Each of the faults takes its share.
-fn signal(edit rng: random.Rng, faults: [Fault], from: Int, until: Int) -> Signal {
-  claim if result is :clear {
-    every fault in faults {
-      not (fault.overlaps(from, until) and fault.trouble is :equipment | :weather(100))
-    }
-  } else {
-    any fault in faults {
-      fault.overlaps(from, until) and fault.trouble is not (:link | :weather(0))
-    }
-  }
+// Each of the faults that something meets takes its share, in turn.
+fn signal(edit rng: random.Rng, met: [Fault]) -> Signal {
+  claim if any fault in met { fault.stops_all() } { result is not :clear }
+  claim if every fault in met { fault.stops_nothing() } { result is :clear }
 
   var quality = Signal.clear
-  for fault in faults {
-    if not fault.overlaps(from, until) { continue }
+  for fault in met {
     match fault.trouble {
       :weather(loss) => if happens(edit rng, loss) { quality = :garbled }
       :equipment => return :silent

@@ -1,22 +1,26 @@
 // A frame may take several seconds to send, and has the weather of the worst of them.
-import ./faults { Fault }
+import ./faults { Fault, during }
 
 // The faults that decide what becomes of a frame. Of the weather, only its worst second counts.
 pub fn deciding_faults(faults: [Fault], from: Int, until: Int) -> List<Fault> {
   require from < until
-  claim every fault in result { faults.has(fault) }
+  claim every fault in result { faults.has(fault) and fault.overlaps(from, until) }
 
   // Whatever stops all traffic, in any of the frame's seconds, stops the frame.
-  claim (any fault in faults { fault.stops_all(from, until) })
-    == any fault in result { fault.stops_all(from, until) }
+  claim (any fault in faults { fault.overlaps(from, until) and fault.stops_all() })
+    == any fault in result { fault.stops_all() }
 
-  var met = faults.filter(fault => fault.overlaps(from, until))
-  if met.count(fault => fault.is_weather()) <= 1 { return met }
+  var met = during(faults, from, until)
 
-  worst = worst_second(met.filter(fault => fault.is_weather()), from)
-  met.retain(fault => not fault.is_weather() or fault.overlaps(worst, worst + 1))
+  // Unless some weather begins partway, the first second has all of it, and so is the worst.
+  if met.any(fault => fault.is_weather() and fault.start > from) {
+    worst = worst_second(met.filter(fault => fault.is_weather()), from)
+    met.retain(fault => not fault.is_weather() or fault.overlaps(worst, worst + 1))
+  }
 
-  // Faults draw their luck in turn, and it shouldn't matter how overlapping weather is listed.
+  // Faults draw their luck in turn, so overlapping weather is sorted, to give the same luck however
+  // it's listed. A lone weather fault has to stay where it is. Sorting would put it after any
+  // broken equipment, which ends the draws, and that would change what existing seeds give.
   if met.count(fault => fault.is_weather()) > 1 { met.sort_by(fault => fault.garbles()) }
   met
 }
