@@ -52,12 +52,13 @@ fn Audit.latest_reserves(self, now: Int) -> List<Reserve> {
   latest
 }
 
-// The portions that aren't stored, lost, or still expected from a pass before the carrier.
+// The portions that aren't stored, reported as not kept, or still expected from a pass before the
+// carrier.
 fn Audit.needed(self, carrier: PassId, now: Int) -> Set<Portion> {
   var settled = List<Portion>(), needed = Set<Portion>()
   for report in @reports {
     settled.extend(report.frames.map(frame => frame.portion))
-    if report.status is some(status) { settled.extend(listed(status.overflowed)) }
+    if report.status is some(status) { settled.extend(listed(status.not_kept)) }
   }
 
   for pass in 0..carrier {

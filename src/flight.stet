@@ -49,15 +49,15 @@ fn World.hand_over(edit self, command: Command) -> Uplink {
 
   // A plan that's called delivered is the one that the satellite now follows.
   claim match result {
-    :delivered(heard) => heard.at == @now and @satellite.status().plan == heard.plan
+    :delivered(heard) => heard.at == @now and @satellite.plan_number() == heard.plan
     :overtaken(heard) =>
-      heard.at == @now and @satellite.status().plan is some(followed) and followed > heard.plan
+      heard.at == @now and @satellite.plan_number() is some(followed) and followed > heard.plan
     else => false
   }
 
   freed = @satellite.obey(command)
   heard = Heard { plan: command.plan.number, at: @now, freed: portions.runs_of(freed.sorted()) }
-  if @satellite.status().plan == heard.plan { :delivered(heard) } else { :overtaken(heard) }
+  if @satellite.plan_number() == heard.plan { :delivered(heard) } else { :overtaken(heard) }
 }
 
 // Sends down all of a pass, and notes it in the journal.

@@ -1,8 +1,8 @@
 // What an observer would see of a run, in order of time.
+import ./intake { Intake }
 import ./messages { Plan }
 import ./mission { FileId, Mission, PassId }
 import ./portions { Run }
-import ./satellite { Intake }
 
 // A command that got through: its plan's number, when it acted, and what its receipts freed.
 pub data Heard { plan: Int, at: Int, freed: List<Run> = [] }

@@ -29,8 +29,8 @@ pub spec fn Command.is_backed_by(self, archive: Archive) -> Bool {
 
 // The satellite's account of itself during a pass.
 pub data Status {
-  plan: Int?,                  // The number of the plan that it's following.
-  overflowed: List<Run> = [],  // All that its recorder has lost or turned away.
+  plan: Int?,                // The number of the plan that it's following.
+  not_kept: List<Run> = [],  // All that its recorder has lost or turned away.
 }
 
 // The checksum covers the bytes that the payload holds, since no others can be damaged.

@@ -49,7 +49,7 @@ pub type Planner {
   pub readonly archive: Archive = Archive.new(),
   history: List<Issued> = [],
   reported: Set<PassId> = Set(),
-  overflowed: Set<Run> = Set(),
+  not_kept: Set<Run> = Set(),  // What the satellite says that it lost or turned away.
 }
   claim every entry in @history { uses_only_booked(@mission, entry.plan) }
 
@@ -64,12 +64,13 @@ spec fn Planner.expects(self, portion: Portion, pass: PassId, now: Int) -> Bool 
     and portions.covers(runs, portion)
 }
 
-// The portion is part of a log, and isn't stored, known to be lost, or expected before `carrier`.
+// The portion is part of a log, and isn't stored, reported as not kept, or expected before
+// `carrier`.
 spec fn Planner.needs(self, portion: Portion, carrier: PassId, now: Int) -> Bool {
   log = @mission.files.get(portion.file) else return false
   0 <= portion.index < log.bytes.ceil_div(@mission.portion_bytes)
     and not @archive.portions.has(portion)
-    and not portions.covers(@overflowed.keys(), portion)
+    and not portions.covers(@not_kept.keys(), portion)
     and not any pass in 0..carrier { @expects(portion, pass, now) }
 }
 
@@ -124,17 +125,16 @@ pub fn Planner.hear_report(edit self, report: Report, now: Int) -> List<Portion>
     })
   }
 
-  // What's known to be lost stays known, however old this report is.
+  // What's reported as not kept stays known, however old this report is.
   claim result is none or every run: Run {
-    @overflowed.has(run)
-      == ((old @overflowed).has(run)
-        or (report.status is some(status) and status.overflowed.has(run)))
+    @not_kept.has(run)
+      == ((old @not_kept).has(run) or (report.status is some(status) and status.not_kept.has(run)))
   }
 
   if @reported.has(report.pass) { return none }
   @reported.add(report.pass)
   for edit entry in @history { entry.learn(report.pass, report.status) }
-  if report.status is some(status) { @overflowed.extend(status.overflowed) }
+  if report.status is some(status) { @not_kept.extend(status.not_kept) }
 
   var stored = List<Portion>()
   for frame in report.frames {
@@ -219,7 +219,7 @@ pub fn Planner.is_overdue(self, pass: PassId, now: Int) -> Bool {
   not @reported.has(pass) and now > @mission.report_due(pass)
 }
 
-// Each file's portions that aren't stored, known to be lost, or expected from an earlier pass.
+// Each file's portions that aren't stored, reported as not kept, or expected from an earlier pass.
 fn Planner.wanted(self, carrier: PassId, now: Int) -> List<List<Run>> {
   claim result.size == @mission.files.size and schedule.is_filed(result)
   claim every portion: Portion {
@@ -239,7 +239,7 @@ fn Planner.wanted(self, carrier: PassId, now: Int) -> List<List<Run>> {
     is_wanted[receipt.portion().file][receipt.portion().index] = false
   }
 
-  unwanted = @overflowed.keys() + @expected_before(carrier, now)
+  unwanted = @not_kept.keys() + @expected_before(carrier, now)
   for done, run in unwanted {
     invariant every file, flags in is_wanted {
       every index, flag in flags {

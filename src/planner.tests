@@ -91,16 +91,16 @@ test "receipts are repeated until a command that had them is known to be aboard"
 test "it stops asking for what the recorder had no room for" {
   var planner = started([uplink(100), uplink(200)])
   _ = planner.hear_report(
-    Report { pass: 0, status: Status { plan: 1, overflowed: [run(0, 1, 9)] } },
+    Report { pass: 0, status: Status { plan: 1, not_kept: [run(0, 1, 9)] } },
     115,
   )
   expect planner.assigns(1, 165) == [run(0, 0, 1)]
 }
 
-test "an old report that comes late doesn't bring back what the recorder lost" {
+test "an old report that comes late doesn't bring back what the recorder didn't keep" {
   var planner = started([uplink(300, station: 1), downlink(400), uplink(700)])
   _ = planner.hear_report(
-    Report { pass: 1, status: Status { plan: 1, overflowed: [run(0, 1, 9)] } },
+    Report { pass: 1, status: Status { plan: 1, not_kept: [run(0, 1, 9)] } },
     415,
   )
   _ = planner.hear_report(report(0, 1, []), 560)

@@ -1,5 +1,6 @@
 // A slow model of the satellite and the radio, which goes second by second and slot by slot, by the
 // rules in NOTES.md. It shares none of their code, and knows nothing of partial weather.
+import ./intake { Intake }
 import ./journal { Heard, Uplink }
 import ./messages { Command, Plan, Status }
 import ./mission { FileId, PassId }
@@ -25,8 +26,8 @@ pub data Replay {
   scenario: Scenario,
   flights: List<Flight>,
   aboard: Set<Portion> = Set(),
-  lost: List<Run> = [],  // Including what's turned away.
-  turned_away: List<Portion> = [],
+  not_kept: List<Run> = [],
+  cut_short: Map<FileId, Intake> = Map(),
   plan: Plan? = none,
   peaks: Map<Int, Int> = Map(),  // By priority.
   orders_heard: Map<Reserve, Int> = Map(),
@@ -70,19 +71,21 @@ fn Replay.record(edit self, file: FileId) {
   unused = @in_force()
     .filter(reserve => reserve.priority > mission.files[file].priority)
     .sum(reserve => max(reserve.bytes - @bytes_aboard(priority => priority == reserve.priority), 0))
-  var refused = List<Portion>()
+  var refused = List<Portion>(), intake = Intake { kept: 0 }
   for index in 0..log.size {
     portion = Portion { file, index }
     needed = log[..index + 1].sum(payload => payload.size)
     if needed + unused <= free {
       @aboard.add(portion)
+      intake.kept += 1
     } else {
       refused.push(portion)
-      if needed <= free { @turned_away.push(portion) }
+      if needed <= free { intake.turned_away += 1 } else { intake.lost += 1 }
     }
   }
 
-  @lost.extend(portions.runs_of(refused))
+  @not_kept.extend(portions.runs_of(refused))
+  if not refused.is_empty() { @cut_short[file] = intake }
   for other in mission.files {
     held = @bytes_aboard(priority => priority == other.priority)
     @peaks[other.priority] = max(@peaks.get(other.priority) else 0, held)
@@ -130,7 +133,7 @@ fn Replay.settle(edit self, pass: PassId, now: Int) {
   window = @scenario.mission.passes[pass]
   size = @scenario.mission.portion_bytes
   rate = window.bytes_per_second
-  status = Status { plan: @plan?.number, overflowed: @lost }
+  status = Status { plan: @plan?.number, not_kept: @not_kept }
   var slots = @flights[pass].slots.filter(slot => window.start + slot.number * size / rate < now)
   listed = if @plan is some(plan) {
     portions.expand(plan.assignments[pass])

@@ -1,8 +1,9 @@
 // The satellite's rules. It records logs, sends what its plan says, and frees what it has receipts
 // for.
+import ./intake { Intake }
 import ./messages { Command, Frame, Plan, Status }
 import ./mission { ByteCount, FileId, Mission, Pass, PassId }
-import ./portions { Payload, Portion, Run }
+import ./portions { Payload, Portion }
 import ./reserves { Reserve }
 
 pub type Satellite {
@@ -13,8 +14,7 @@ pub type Satellite {
   pub readonly used: Int = 0,
   held: Map<Int, Int> = Map(),  // The bytes that are used, by priority.
   plan: Frozen<Plan>? = none,
-  pub readonly overflowed: List<Run> = [],   // The end of each log that was cut short.
-  pub readonly turned_away: List<Run> = [],  // The parts of those that only a reserve kept out.
+  pub readonly cut_short: Map<FileId, Intake> = Map(),  // The logs that weren't kept whole.
 }
   // The recorder never holds more than it has room for.
   claim @used == @recorder.values().sum(payload => payload.size) and @used <= @capacity
@@ -64,10 +64,6 @@ pub spec fn Burst.is_true_to(self, logs: [List<Payload>]) -> Bool {
   }
 }
 
-// How many of a new log's first portions were kept, and how many more would have been but for the
-// reserves.
-pub data Intake { kept: Size, turned_away: Size }
-
 pub fn Satellite.new(mission: Mission) -> Satellite {
   claim reserves.are_latest(result.reserves, mission.reserves, reserves.at_start)
 
@@ -92,11 +88,13 @@ fn Satellite.kept_above(self, priority: Int) -> Int {
 
 // Stores a new log until a portion doesn't fit, or would take room from a higher priority.
 pub fn Satellite.record(edit self, file: FileId, payloads: [Payload]) -> Intake {
+  require not @cut_short.has(file)  // A log is recorded only once.
+
   // A new log never pushes out an old one.
   claim every portion, payload in old @recorder { @recorder.get(portion) == payload }
 
   // It's kept as far as there's room.
-  claim result.kept + result.turned_away <= payloads.size
+  claim result.kept + result.turned_away + result.lost == payloads.size
   claim every index in 0..result.kept {
     @recorder.get(Portion { file, index }) == payloads.get(index)
   }
@@ -109,7 +107,7 @@ pub fn Satellite.record(edit self, file: FileId, payloads: [Payload]) -> Intake 
 
   // What's turned away is all the rest that would have fitted with no reserves.
   claim old @used + bytes_in(payloads[..result.kept + result.turned_away]) <= @capacity
-  claim result.kept + result.turned_away == payloads.size
+  claim result.lost == 0
     or old @used + bytes_in(payloads[..result.kept + result.turned_away + 1]) > @capacity
 
   // No log loses anything for the sake of logs that are no more important.
@@ -121,35 +119,20 @@ pub fn Satellite.record(edit self, file: FileId, payloads: [Payload]) -> Intake 
     (old @recorder).has(portion) or (portion.file == file and 0 <= portion.index < result.kept)
   }
 
-  claim @overflowed
-    == if result.kept == payloads.size {
-      old @overflowed
-    } else {
-      old @overflowed + [Run { file, first: result.kept, count: payloads.size - result.kept }]
-    }
-
-  claim @turned_away
-    == if result.turned_away == 0 {
-      old @turned_away
-    } else {
-      old @turned_away + [Run { file, first: result.kept, count: result.turned_away }]
-    }
+  claim @cut_short.get(file) == if result.kept < payloads.size { result } else { none }
+  claim every other: FileId {
+    other == file or @cut_short.get(other) == (old @cut_short).get(other)
+  }
 
   claim @plan == old @plan and @capacity == old @capacity and @reserves == old @reserves
 
   free = @capacity - @used
   kept = count_fitting(payloads, free - @kept_above(@priorities[file]))
-  turned_away = count_fitting(payloads, free) - kept
+  fitting = count_fitting(payloads, free)
+  intake = Intake { kept, turned_away: fitting - kept, lost: payloads.size - fitting }
   @store(file, payloads[..kept])
-  if kept < payloads.size {
-    @overflowed.push(Run { file, first: kept, count: payloads.size - kept })
-  }
-
-  if turned_away > 0 {
-    @turned_away.push(Run { file, first: kept, count: turned_away })
-  }
-
-  Intake { kept, turned_away }
+  if kept < payloads.size { @cut_short[file] = intake }
+  intake
 }
 
 // How many of a log's first portions fit in this room, which may be less than nothing.
@@ -198,8 +181,7 @@ pub fn Satellite.obey(edit self, command: Command) -> List<Portion> {
   }
 
   claim every portion, _ in @recorder { (old @recorder).has(portion) }
-  claim @overflowed == old @overflowed and @capacity == old @capacity
-  claim @turned_away == old @turned_away
+  claim identical(@cut_short, old @cut_short) and @capacity == old @capacity
 
   // It follows the newest plan that it has heard.
   claim @plan
@@ -230,7 +212,11 @@ pub fn Satellite.obey(edit self, command: Command) -> List<Portion> {
   freed
 }
 
-pub fn Satellite.status(self) -> Status { Status { plan: @plan?.number, overflowed: @overflowed } }
+pub fn Satellite.plan_number(self) -> Int? { @plan?.number }
+
+pub fn Satellite.status(self) -> Status {
+  Status { plan: @plan_number(), not_kept: @cut_short.map((file, intake) => intake.not_kept(file)) }
+}
 
 // What it settles on as a pass opens.
 pub fn Satellite.open(self, pass: PassId) -> Burst {

@@ -1,5 +1,6 @@
 import ./archive { Archive }
 import ./mission { LogFile, Pass }
+import ./portions { Run }
 import ./samples { log_of, mission_of, run, uplink }
 
 // A command for a mission with one pass.
@@ -58,7 +59,7 @@ test "a full recorder loses the end of the new log, and says so" {
   var satellite = holding_three_portions()
   expect satellite.offer(1, 30) == (1, 0)
   expect satellite.used == 35
-  expect satellite.status().overflowed == [run(1, 1, 2)]
+  expect satellite.status().not_kept == [run(1, 1, 2)]
 }
 
 test "a log leaves free the reserves of all higher priorities, and no others" {
@@ -66,7 +67,7 @@ test "a log leaves free the reserves of all higher priorities, and no others" {
   listed = [Reserve { priority: 1, bytes: 20 }, Reserve { priority: 2, bytes: 30 }]
   var satellite = satellite_with(100, listed)
   expect satellite.offer(file, 120) == expected
-  expect satellite.status().overflowed == [run(file, expected.0, 12 - expected.0)]
+  expect satellite.status().not_kept == [run(file, expected.0, 12 - expected.0)]
 }
 
 test "only its own priority uses a reserve, and using more than all of it makes no room" {

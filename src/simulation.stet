@@ -101,9 +101,9 @@ type World {
     every portion, _ in old @planner.archive.portions { @planner.archive.portions.has(portion) }
   }
 
-  // Nor is a loss forgotten, or a log that's still to come.
+  // Nor is a log forgotten that was cut short, or that's still to come.
   claim every method except [station_of] {
-    every lost in old @satellite.overflowed { @satellite.overflowed.has(lost) }
+    every file, intake in old @satellite.cut_short { @satellite.cut_short.get(file) == intake }
   }
 
   claim every method except [station_of] {

@@ -127,7 +127,7 @@ test "a log that makes way for others goes in an idle pass, and is freed before 
   }
 
   outcome = run(scenario, 1)
-  expect outcome.satellite.overflowed == []
+  expect outcome.satellite.cut_short.is_empty()
   expect outcome.contacts().map(contact => contact.sent().map(sent => sent.file))
     == [[1, 3], [0], [2, 4], []]
 }
@@ -286,8 +286,8 @@ test "each pass goes as a second-by-second model says" {
     expect entries.map(entry => entry.at)
       == scenario.mission.passes.map(window => Int(window.start))
     model = replay.play(scenario, held)
-    expect world.satellite.overflowed == model.lost
-    expect portions.expand(world.satellite.turned_away) == model.turned_away
+    expect world.satellite.status().not_kept == model.not_kept
+    expect world.satellite.cut_short == model.cut_short
     expect world.readings.peak_held == model.peaks
     expect world.readings.in_force_from == model.orders_heard
     for pass, flight in model.flights {

@@ -1,5 +1,6 @@
 // Works out from a finished run what became of each file, and what was sent more than once.
 import ./archive { Archive }
+import ./intake { Intake }
 import ./mission { FileId, LogFile, Mission, PassId }
 import ./portions { Portion, Run }
 import ./simulation { Outcome }
@@ -43,18 +44,15 @@ pub fn FileTally.runs(self, fate: Fate) -> List<Run> {
 spec fn is_borne_out(log: LogFile, outcome: Outcome, portion: Portion, fate: Fate) -> Bool {
   stored = outcome.archive.portions.get(portion)
   is_aboard = outcome.satellite.recorder.has(portion)
-  is_turned_away = portions.covers(outcome.satellite.turned_away, portion)
+  noted = outcome.satellite.cut_short.get(portion.file)
+  is_turned_away = noted is some(intake) and intake.turns_away(portion.index)
+  is_lost = noted is some(intake) and intake.loses(portion.index)
   match fate {
     :in_time => stored is some(kept) and (log.deadline is not some(due) or kept.at <= due)
     :late => stored is some(kept) and log.deadline is some(due) and kept.at > due
     :aboard => stored is none and is_aboard
     :turned_away => stored is none and not is_aboard and is_turned_away
-    :lost => stored is none
-      and not is_aboard
-      and not is_turned_away
-      and any lost in outcome.satellite.overflowed {
-        lost.file == portion.file and lost.first <= portion.index
-      }
+    :lost => stored is none and not is_aboard and not is_turned_away and is_lost
   }
 }
 
@@ -89,24 +87,25 @@ fn tally_file(mission: Mission, outcome: Outcome, file: FileId) -> FileTally {
   require 0 <= file < mission.files.size
   claim result.file == file and is_true(result, mission, outcome)
 
-  overflow = outcome.satellite.overflowed.first_where(run => run.file == file)
-  turned_away = outcome.satellite.turned_away.filter(run => run.file == file)
+  count = mission.portion_count(file)
+  intake = outcome.satellite.cut_short.get(file) else Intake { kept: count }
   var tally = FileTally { file, fates: [], last_stored_at: none }
-  for index in 0..mission.portion_count(file) {
+  for index in 0..count {
     invariant tally.file == file and tally.fates.size == index
 
+    // A portion that's archived counts as that, even if it's still aboard for want of a receipt.
     portion = Portion { file, index }
     if outcome.archive.portions.get(portion) is some(stored) {
       tally.fates.push(if mission.files[file].is_in_time(stored.at) { :in_time } else { :late })
       tally.last_stored_at = max(tally.last_stored_at else stored.at, stored.at)
     } else if outcome.satellite.recorder.has(portion) {
       tally.fates.push(:aboard)
-    } else if turned_away.any(run => run.first <= index < run.first + run.count) {
-      tally.fates.push(:turned_away)
-    } else if overflow is some(lost) and index >= lost.first {
-      tally.fates.push(:lost)
     } else {
-      panic("a portion is freed only once it's in the archive")
+      tally.fates.push(match intake.verdict(index) {
+        :turned_away => :turned_away
+        :lost => :lost
+        :kept => panic("a portion is freed only once it's in the archive")
+      })
     }
   }
 

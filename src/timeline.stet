@@ -1,9 +1,9 @@
 // Tells the story of a run: each booking, log, plan, pass and report, in order.
+import ./intake { Intake }
 import ./journal { Contact, Entry, Heard }
 import ./messages { Plan }
 import ./mission { FileId, Mission, PassId }
 import ./portions { Run }
-import ./satellite { Intake }
 import ./wording { pass_name, portion_count, portion_list }
 
 pub fn lines(mission: Mission, journal: [Entry]) -> List<Text> {
@@ -29,7 +29,7 @@ pub fn lines(mission: Mission, journal: [Entry]) -> List<Text> {
 }
 
 fn recording_lines(mission: Mission, file: FileId, intake: Intake) -> List<Text> {
-  Intake { kept, turned_away } = intake
+  Intake { kept, turned_away, .. } = intake
   count = mission.portion_count(file)
   overflow = if kept < count { ", but the recorder has room for only {kept}" } else { "" }
   heading = "{mission.files[file].name} is recorded: {portion_count(count)}{overflow}"

@@ -11,7 +11,8 @@ pub spec fn is_accounted_for(
   every index in 0..count {
     archive.portions.has(Portion { file, index })
       or satellite.recorder.has(Portion { file, index })
-      or portions.covers(satellite.overflowed, Portion { file, index })
+      or (satellite.cut_short.get(file) is some(intake)
+        and (intake.turns_away(index) or intake.loses(index)))
   }
 }
 
