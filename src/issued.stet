@@ -3,52 +3,52 @@
 import ./messages { Plan, Status }
 import ./mission { PassId }
 
-pub type Fate = unknown | aboard | missed
+pub type Delivery = unknown | aboard | missed
 
 // `receipt_count` is how many receipts the archive had when the plan was made.
-pub data Issued { plan: Frozen<Plan>, receipt_count: Size, fate: Fate = :unknown }
+pub data Issued { plan: Frozen<Plan>, receipt_count: Size, delivery: Delivery = :unknown }
 
 // The plan should be up by now, but the satellite has never named it and follows an older one or
 // none, or nothing was heard in its carrier and nothing else is known.
 spec fn shows_miss(entry: Issued, pass: PassId, status: Status?) -> Bool {
-  heard = status else return pass == entry.plan.carrier and entry.fate == :unknown
-  entry.fate != :aboard
+  heard = status else return pass == entry.plan.carrier and entry.delivery == :unknown
+  entry.delivery != :aboard
     and pass >= entry.plan.carrier
     and (heard.plan is not some(number) or number < entry.plan.number)
 }
 
-pub spec fn fate_after(entry: Issued, pass: PassId, status: Status?) -> Fate {
+pub spec fn delivery_after(entry: Issued, pass: PassId, status: Status?) -> Delivery {
   if pass >= entry.plan.carrier and status?.plan == entry.plan.number { return :aboard }
-  if shows_miss(entry, pass, status) { :missed } else { entry.fate }
+  if shows_miss(entry, pass, status) { :missed } else { entry.delivery }
 }
 
 // Takes in the status that a station heard during `pass`. Reports may come in any order.
 pub fn Issued.learn(edit self, pass: PassId, status: Status?) {
-  claim identical(self, Issued { ..old self, fate: fate_after(old self, pass, status) })
+  claim identical(self, Issued { ..old self, delivery: delivery_after(old self, pass, status) })
 
   // Only the satellite's naming this very plan puts it aboard, and nothing takes that back.
-  claim if @fate == :aboard { old @fate == :aboard or status?.plan == @plan.number }
-  claim if old @fate == :aboard { @fate == :aboard }
+  claim if @delivery == :aboard { old @delivery == :aboard or status?.plan == @plan.number }
+  claim if old @delivery == :aboard { @delivery == :aboard }
 
   // If the plan got through late, a status that was settled before then may still come in.
-  if pass < @plan.carrier or @fate is :aboard { return }
+  if pass < @plan.carrier or @delivery is :aboard { return }
   heard = status else {
     // Silence is only a sign that the plan missed, so the satellite's own word overrules it.
-    if pass == @plan.carrier { @fate = :missed }
+    if pass == @plan.carrier { @delivery = :missed }
     return
   }
 
   match heard.plan {
-    some(number) if number == @plan.number => @fate = :aboard
+    some(number) if number == @plan.number => @delivery = :aboard
     some(number) if number > @plan.number => {}
-    else => @fate = :missed
+    else => @delivery = :missed
   }
 }
 
 // The plan that the satellite should be following during a pass, as far as the planner can tell.
 pub fn plan_expected_in(history: [Issued], pass: PassId) -> Frozen<Plan>? {
   claim (result is none)
-    == every entry in history { entry.plan.carrier > pass or entry.fate == :missed }
+    == every entry in history { entry.plan.carrier > pass or entry.delivery == :missed }
 
   // The planner never counts on a plan that goes up after the pass, or that it has given up on. Of
   // the others, it counts on the newest.
@@ -56,19 +56,23 @@ pub fn plan_expected_in(history: [Issued], pass: PassId) -> Frozen<Plan>? {
     any at, entry in history {
       entry.plan == plan
         and plan.carrier <= pass
-        and entry.fate != :missed
-        and every newer in history[at + 1..] { newer.plan.carrier > pass or newer.fate == :missed }
+        and entry.delivery != :missed
+        and every newer in history[at + 1..] {
+          newer.plan.carrier > pass or newer.delivery == :missed
+        }
     }
   }
 
-  (try history.last_where(entry => entry.plan.carrier <= pass and entry.fate is not :missed)).plan
+  (try history.last_where(
+    entry => entry.plan.carrier <= pass and entry.delivery is not :missed
+  )).plan
 }
 
 // How many of the archive's first receipts the satellite is known to have. Each command carries all
 // the others, so one that's aboard leaves no gap.
 pub fn receipts_delivered(history: [Issued]) -> Size {
   claim result == 0
-    or any entry in history { entry.fate == :aboard and entry.receipt_count == result }
+    or any entry in history { entry.delivery == :aboard and entry.receipt_count == result }
 
-  history.last_where(entry => entry.fate is :aboard)?.receipt_count else 0
+  history.last_where(entry => entry.delivery is :aboard)?.receipt_count else 0
 }

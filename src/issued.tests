@@ -30,11 +30,11 @@ test "a plan has missed if the satellite still follows an older one after its ca
 
 test "word of a newer plan says nothing of an older one" {
   newer: (PassId, Status?) = (4, Status { plan: 2 })
-  expect after_hearing([newer]).map(entry => entry.fate) == [:unknown, :aboard]
+  expect after_hearing([newer]).map(entry => entry.delivery) == [:unknown, :aboard]
 
   // Plan 1 never went up, so nothing is expected of the pass before plan 2's.
   history = after_hearing([(1, Status { plan: none }), newer])
-  expect history.map(entry => entry.fate) == [:missed, :aboard]
+  expect history.map(entry => entry.delivery) == [:missed, :aboard]
   expect number_expected_in(history, 2) is none
 }
 

@@ -116,12 +116,12 @@ pub fn Planner.hear_report(edit self, report: Report, now: Int) -> List<Portion>
     @reported.has(pass) == (pass == report.pass or (old @reported).has(pass))
   }
 
-  // Each plan's fate is brought up to date.
+  // What's known of each plan's delivery is brought up to date.
   claim @history.size == old @history.size
   claim result is none or every at, entry in old @history {
     identical(@history[at], Issued {
       ..entry,
-      fate: issued.fate_after(entry, report.pass, report.status),
+      delivery: issued.delivery_after(entry, report.pass, report.status),
     })
   }
 

@@ -1,7 +1,7 @@
 // Divides the portions that are still wanted among the passes.
 part proofs/schedule
 
-import ./booking { Load, Request }
+import ./sharing { Load, Request }
 import ./mission { FileId, Mission, PassId }
 import ./portions { Portion, Run }
 
@@ -95,7 +95,7 @@ pub fn assign(
   requests = ranked_requests(mission, first_pass, now, counts)
   slots = List.filled_by(mission.passes.size, pass => mission.slots(pass))
   var waiting = wanted.map(runs => runs.reversed()), assignments = List<List<Run>>()
-  loads = booking.share_out(requests, counts, slots)
+  loads = sharing.share_out(requests, counts, slots)
   prove every pass, load in loads {
     every rank, _ in load.shares {
       0 <= rank < requests.size and can_carry(mission, first_pass, now, pass, requests[rank].file)
@@ -119,7 +119,7 @@ pub fn assign(
     }
 
     invariant every file, runs in waiting {
-      runs.sum(run => run.count) + booking.granted(loads[..pass], requests, file) == counts[file]
+      runs.sum(run => run.count) + sharing.granted(loads[..pass], requests, file) == counts[file]
     }
 
     assignments.push(fill(load, requests, edit waiting))
@@ -215,7 +215,7 @@ fn ranked_requests(
   requests
 }
 
-// Puts portions in a pass's booked slots, most important first. `waiting` has each file's runs.
+// Puts portions in a pass's granted slots, most important first. `waiting` has each file's runs.
 fn fill(load: Load, requests: [Request], edit waiting: [List<Run>]) -> List<Run> {
   proved require is_filed(waiting)
   claim is_filed(waiting)
@@ -230,7 +230,7 @@ fn fill(load: Load, requests: [Request], edit waiting: [List<Run>]) -> List<Run>
   }
 
   claim every file, runs in waiting {
-    runs.sum(run => run.count) + booking.held(load, requests, file)
+    runs.sum(run => run.count) + sharing.held(load, requests, file)
       == (old waiting)[file].sum(run => run.count)
   }
 
@@ -250,7 +250,7 @@ fn fill(load: Load, requests: [Request], edit waiting: [List<Run>]) -> List<Run>
 
     invariant every file, left in waiting {
       left.sum(run => run.count)
-          + shares[..done].sum(each => booking.slots_for(file, requests, each.key, each.value))
+          + shares[..done].sum(each => sharing.slots_for(file, requests, each.key, each.value))
         == (old waiting)[file].sum(run => run.count)
     }
 
@@ -284,7 +284,7 @@ fn take_portions(edit waiting: List<Run>, count: Size) -> List<Run> {
         == portions.copies(old waiting, portion)
     }
 
-    next = waiting.pop() else panic("a file is booked no more slots than it asked for")
+    next = waiting.pop() else panic("a file is granted no more slots than it asked for")
     part = min(left, next.count)
     taken.push(Run { ..next, count: part })
     if part < next.count {

@@ -5,7 +5,7 @@ import ./portions
 import ./reserves { Reserve }
 import ./simulation { Outcome }
 import ./tally { Fate, FileTally, Traffic }
-import ./wording { pass_name, portion_count, portion_list }
+import ./wording { pass_name, portions_phrase, portion_list }
 
 pub fn sections(mission: Mission, outcome: Outcome, files: [FileTally]) -> List<Text> {
   traffic = tally.traffic(mission, outcome)
@@ -106,8 +106,8 @@ fn total_lines(outcome: Outcome, traffic: Traffic) -> List<Text> {
   retries = traffic.retries.with_noun("retry", "retries")
   peak = "{outcome.readings.peak_used} of {outcome.satellite.capacity} bytes"
   [
-    "sent: {portion_count(traffic.sent)}, including {retries} and {duplicates}",
-    "archived: {portion_count(outcome.archive.portions.size)}",
+    "sent: {portions_phrase(traffic.sent)}, including {retries} and {duplicates}",
+    "archived: {portions_phrase(outcome.archive.portions.size)}",
     "recorder: {peak} at its fullest, and {outcome.satellite.used} at the end",
   ]
 }

@@ -4,7 +4,7 @@ import ./journal { Contact, Entry, Heard }
 import ./messages { Plan }
 import ./mission { FileId, Mission, PassId }
 import ./portions { Run }
-import ./wording { pass_name, portion_count, portion_list }
+import ./wording { pass_name, portions_phrase, portion_list }
 
 pub fn lines(mission: Mission, journal: [Entry]) -> List<Text> {
   last = journal.last() else return []
@@ -17,7 +17,7 @@ pub fn lines(mission: Mission, journal: [Entry]) -> List<Text> {
       :planned(plan, overdue) => plan_lines(mission, plan, replace(edit previous, plan), overdue)
       :contact(contact) => contact_lines(mission, contact)
       :reported(pass, stored) => [
-        "report of {pass_name(mission, pass)}: {portion_count(portions.total(stored))} archived",
+        "report of {pass_name(mission, pass)}: {portions_phrase(portions.total(stored))} archived",
       ]
     }
 
@@ -32,7 +32,7 @@ fn recording_lines(mission: Mission, file: FileId, intake: Intake) -> List<Text>
   Intake { kept, turned_away, .. } = intake
   count = mission.portion_count(file)
   overflow = if kept < count { ", but the recorder has room for only {kept}" } else { "" }
-  heading = "{mission.files[file].name} is recorded: {portion_count(count)}{overflow}"
+  heading = "{mission.files[file].name} is recorded: {portions_phrase(count)}{overflow}"
   if turned_away == 0 { return [heading] }
   refused = Run { file, first: kept, count: turned_away }
   [heading, "turned away: {portion_list(mission, [refused])}"]

@@ -21,4 +21,4 @@ fn span(run: Run) -> Text {
   if run.count == 1 { "{run.first + 1}" } else { "{run.first + 1}-{run.first + run.count}" }
 }
 
-pub fn portion_count(count: Int) -> Text { count.with_noun("portion", "portions") }
+pub fn portions_phrase(count: Int) -> Text { count.with_noun("portion", "portions") }

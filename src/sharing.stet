@@ -1,6 +1,6 @@
 // Shares out the passes' slots among requests. A request's rank is its position in their list,
 // where the most important comes first.
-part proofs/booking
+part proofs/sharing
 
 import ./mission { FileId, PassId }
 
@@ -45,7 +45,7 @@ pub spec fn are_full(loads: [Load], passes: [PassId]) -> Bool {
 }
 
 // Grants as many of the slots as are free, and returns how many that is.
-fn Load.book(edit self, rank: Int, wanted: Size) -> Size {
+fn Load.grant(edit self, rank: Int, wanted: Size) -> Size {
   claim result == min(wanted, old @room) and @room == old @room - result and @slots == old @slots
   claim every other, _ in @shares { other == rank or (old @shares).has(other) }
   claim every requests: List<Request> {
@@ -104,7 +104,7 @@ pub fn share_out(requests: [Request], wanted: [Size], slots: [Int]) -> List<Load
     loads: slots.map(count => Load { slots: count, room: count }),
   }
 
-  is_dead_end = board.book_all(wanted)
+  is_dead_end = board.grant_all(wanted)
   while board.promote() {
     invariant every request in requests {
       granted(board.loads, requests, request.file) == wanted.get(request.file)
@@ -119,7 +119,7 @@ pub fn share_out(requests: [Request], wanted: [Size], slots: [Int]) -> List<Load
 
 // Returns which passes are dead ends: they're full, and so is every pass that their holders can
 // use.
-fn Board.book_all(edit self, wanted: [Size]) -> List<Bool> {
+fn Board.grant_all(edit self, wanted: [Size]) -> List<Bool> {
   proved require every load in @loads { load.shares.is_empty() }
   claim marks_only_full(result, @loads)
   claim every request in @requests {
@@ -134,7 +134,7 @@ fn Board.book_all(edit self, wanted: [Size]) -> List<Bool> {
     }
 
     edit left = unmet[request.file]
-    left = @book_earliest(rank, left)
+    left = @grant_earliest(rank, left)
     while left > 0 {
       invariant every done in @requests[..rank] {
         unmet.get(done.file) == 0 or marks_all(is_dead_end, done.passes)
@@ -149,7 +149,7 @@ fn Board.book_all(edit self, wanted: [Size]) -> List<Bool> {
 }
 
 // Takes free slots, and returns how many are still wanted.
-fn Board.book_earliest(edit self, rank: Int, wanted: Size) -> Size {
+fn Board.grant_earliest(edit self, rank: Int, wanted: Size) -> Size {
   proved require 0 <= rank < @requests.size
   claim is_grant(@loads, old @loads, @requests, rank, wanted - result)
   claim result <= wanted and (result == 0 or are_full(@loads, @requests[rank].passes))
@@ -157,7 +157,7 @@ fn Board.book_earliest(edit self, rank: Int, wanted: Size) -> Size {
   var left = wanted
   for pass in @requests[rank].passes {
     if left == 0 { break }
-    left -= @loads[pass].book(rank, left)
+    left -= @loads[pass].grant(rank, left)
   }
 
   left
@@ -285,7 +285,7 @@ fn Board.shift(edit self, moves: [Move], count: Size) {
           + taken(moves[..done], @requests, file, count)
     }
 
-    if @loads[move.to].book(move.rank, count) < count {
+    if @loads[move.to].grant(move.rank, count) < count {
       panic("the moves make room for each other")
     }
   }

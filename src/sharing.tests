@@ -2,8 +2,8 @@ import random
 
 type Few = Int where 0 <= it <= 6
 
-// The file in each booked slot, pass by pass. Each request is a file and its passes.
-fn booked(asked: [(FileId, List<PassId>)], wanted: [Size], slots: [Int]) -> List<List<FileId>> {
+// The file in each slot that's granted, pass by pass. Each request is a file and its passes.
+fn filled(asked: [(FileId, List<PassId>)], wanted: [Size], slots: [Int]) -> List<List<FileId>> {
   requests = asked.map(((file, passes)) => Request { file, passes })
   share_out(requests, wanted, slots).map(load => {
     ranks = load.shares.keys().sorted()
@@ -12,19 +12,19 @@ fn booked(asked: [(FileId, List<PassId>)], wanted: [Size], slots: [Int]) -> List
 }
 
 test "the most important request goes first" {
-  expect booked([(0, [0, 1]), (1, [0, 1])], [3, 3], [2, 2]) == [[0, 0], [0, 1]]
+  expect filled([(0, [0, 1]), (1, [0, 1])], [3, 3], [2, 2]) == [[0, 0], [0, 1]]
 }
 
 test "an important request waits for an urgent one, but for no other" {
-  expect booked([(0, [0, 1, 2]), (1, [0, 1, 2]), (2, [0])], [1, 1, 1], [1, 1, 1]) == [[2], [0], [1]]
+  expect filled([(0, [0, 1, 2]), (1, [0, 1, 2]), (2, [0])], [1, 1, 1], [1, 1, 1]) == [[2], [0], [1]]
 }
 
 test "the least important request gives way, even to one that it shares no pass with" {
-  expect booked([(0, [0, 1]), (1, [1]), (2, [0])], [1, 1, 1], [1, 1]) == [[0], [1]]
+  expect filled([(0, [0, 1]), (1, [1]), (2, [0])], [1, 1, 1], [1, 1]) == [[0], [1]]
 }
 
 test "a file's second request is only for what its first left" {
-  expect booked([(0, [1]), (0, [0, 2]), (1, [0, 2])], [3, 9], [2, 2, 1]) == [[0, 1], [0, 0], [1]]
+  expect filled([(0, [1]), (0, [0, 2]), (1, [0, 2])], [3, 9], [2, 2, 1]) == [[0, 1], [0, 0], [1]]
 }
 
 // The most slots that the requests could get, as a minimum cut: fill some set of passes, and give

@@ -1,5 +1,5 @@
 // Terms for the proof that moving requests around loses no slot and frees no room.
-part of booking
+part of sharing
 
 spec fn has_no_more_room(loads: [Load], before: [Load]) -> Bool {
   loads.size == before.size and every pass, load in loads { load.room <= before[pass].room }
