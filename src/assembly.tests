@@ -2,7 +2,7 @@ import sim
 import system { FakeDisk }
 import ./journal { Entry }
 import ./mission { LogFile, Pass }
-import ./samples { Kind, joined }
+import ./samples { Kind, joined, logs_of_zeros }
 import ./scenario { Invalid }
 
 test "a complete file is the recorded one, and a partial one has zeros in its gaps" {
@@ -42,8 +42,7 @@ fn run_at_scale(usual: Scenario, scale: Int, seed: Int) -> (List<Entry>, Int) {
 
   var journal = List<Entry>()
   allocated = sim.bytes_allocated(() => {
-    logs = mission.files.map(log => portions.zeros(log.bytes, mission.portion_bytes))
-    outcome = simulation.run(Scenario { ..usual, mission, logs }, seed)
+    outcome = simulation.run(Scenario { ..usual, mission, logs: logs_of_zeros(mission) }, seed)
     for file in tally.files(mission, outcome) { _ = assemble(mission, outcome.archive, file.file) }
     journal = outcome.journal
   })

@@ -5,6 +5,7 @@ import ./mission { LogFile, Mission, Pass, Site }
 import ./portions { Payload, Run }
 import ./reserves { Reserve }
 import ./scenario { Scenario }
+import ./simulation { Outcome }
 
 // A portion is 10 bytes. Station 0 is 5 seconds from the planner, and station 1 is 250.
 pub fn mission_of(files: [LogFile], passes: [Pass]) -> Mission {
@@ -27,6 +28,27 @@ pub fn uplink(start: Int, station: Int = 0) -> Pass {
 }
 
 pub fn run(file: Int, first: Int, count: Int) -> Run { Run { file, first, count } }
+
+pub fn logs_of_zeros(mission: Mission) -> List<List<Payload>> {
+  mission.files.map(log => portions.zeros(log.bytes, mission.portion_bytes))
+}
+
+// The logs are zeros, and nothing goes wrong but these faults at the two stations of `mission_of`.
+pub fn scenario_of(mission: Mission, near: [Fault] = [], far: [Fault] = []) -> Scenario {
+  Scenario {
+    mission,
+    conditions: [Conditions { faults: near }, Conditions { faults: far }],
+    logs: logs_of_zeros(mission),
+  }
+}
+
+pub fn outcome_of(mission: Mission, near: [Fault] = [], far: [Fault] = []) -> Outcome {
+  simulation.run(scenario_of(mission, near, far), 1)
+}
+
+pub fn radio_off(start: Int, end: Int) -> Fault { Fault { trouble: :equipment, start, end } }
+
+pub fn link_cut(start: Int, end: Int) -> Fault { Fault { trouble: :link, start, end } }
 
 // The bytes that would be saved.
 pub fn joined(payloads: [Payload]) -> List<u8> {

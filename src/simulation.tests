@@ -6,7 +6,10 @@ import ./messages { Plan }
 import ./mission { LogFile, Pass }
 import ./portions { Run }
 import ./replay
-import ./samples { Kind, booked_scenario, downlink, log_of, mission_of, random_scenario, uplink }
+import ./samples {
+  Kind, booked_scenario, downlink, link_cut, log_of, mission_of, outcome_of, radio_off,
+  random_scenario, scenario_of, uplink,
+}
 
 fn Outcome.contacts(self) -> List<Contact> {
   @journal.filter_map(entry => if entry.event is :contact(contact) { contact } else { none })
@@ -26,16 +29,7 @@ fn Outcome.in_order_of_effect(self) -> List<Entry> {
   })
 }
 
-fn small_scenario(passes: [Pass], near_faults: [Fault]) -> Scenario {
-  conditions: List<Conditions> = [Conditions { faults: near_faults }, Conditions {}]
-  Scenario { mission: mission_of([log_of(4)], passes), conditions, logs: [portions.zeros(40, 10)] }
-}
-
-fn four_portions(passes: [Pass], near_faults: [Fault]) -> Outcome {
-  run(small_scenario(passes, near_faults), 1)
-}
-
-fn radio_off(start: Int, end: Int) -> Fault { Fault { trouble: :equipment, start, end } }
+fn four_portions(passes: [Pass]) -> Mission { mission_of([log_of(4)], passes) }
 
 fn Outcome.indexes_sent(self) -> List<List<Int>> {
   @contacts().map(contact => portions.expand(contact.sent()).map(portion => portion.index))
@@ -49,7 +43,7 @@ test "a spoiled pass's portions move to the next station that can be told in tim
     uplink(400, station: 1),
     uplink(600, station: 1),
   ]
-  outcome = four_portions(passes, [
+  outcome = outcome_of(four_portions(passes), [
     Fault { trouble: each(:weather(100), :equipment), start: 200, end: 210 },
   ])
   expect outcome.indexes_sent() == [[0, 1], [2, 3], [], [], [2, 3]]
@@ -57,18 +51,15 @@ test "a spoiled pass's portions move to the next station that can be told in tim
 }
 
 test "a report that's held up causes duplicates, and frees nothing" {
-  outcome = four_portions(
-    [uplink(100), uplink(600, station: 1)],
-    [Fault { trouble: :link, start: 101, end: 900 }],
-  )
+  outcome = outcome_of(four_portions([uplink(100), uplink(600, station: 1)]), [link_cut(101, 900)])
   expect outcome.indexes_sent() == [[0, 1], [0, 1]]
   expect outcome.satellite.used == 40
 }
 
 test "a plan uses a report that comes in the same second, but not one that comes in the next" {
-  faults = [radio_off(101, 110)]
-  expect four_portions([uplink(100), uplink(150)], faults).indexes_sent() == [[0, 1], [0, 1]]
-  expect four_portions([uplink(100), uplink(149)], faults).indexes_sent() == [[0, 1], [2, 3]]
+  (start, expected): (Int, List<Int>) = each((150, [0, 1]), (149, [2, 3]))
+  outcome = outcome_of(four_portions([uplink(100), uplink(start)]), [radio_off(101, 110)])
+  expect outcome.indexes_sent() == [[0, 1], expected]
 }
 
 test "a command is tried in each second of its pass, 900 times at most" {
@@ -79,12 +70,12 @@ test "a command is tried in each second of its pass, 900 times at most" {
     (2000, 999, Uplink.delivered(Heard { plan: 1, at: 999 })),
     (2000, 1000, Uplink.spoiled(1)),
   )
-  outcome = four_portions([Pass { ..uplink(100), end }], [radio_off(100, clear_at)])
+  outcome = outcome_of(four_portions([Pass { ..uplink(100), end }]), [radio_off(100, clear_at)])
   expect outcome.contacts()[0].uplink == expected
 }
 
 test "a command that reaches the station after its pass opens isn't tried" {
-  var world = World(small_scenario([uplink(100)], [radio_off(100, 105)]), 1)
+  var world = World(scenario_of(four_portions([uplink(100)]), [radio_off(100, 105)]), 1)
   while world.agenda.pop(is_sooner) is some(next) {
     world.now = next.at
     if next.action is :deliver(_, :command(_)) and next.at <= 100 {
@@ -104,7 +95,7 @@ test "an uplink that's booked too late for its command gets no plan, but can fol
     uplink(500),
     Pass { ..uplink(600, station: 1), booked_at: each(351, 400, 401, 465) },
   ]
-  outcome = four_portions(passes, [])
+  outcome = outcome_of(four_portions(passes))
   expect outcome.journal.count(entry => entry.event is :planned(_, _)) == 2
   expect outcome.contacts()[2].uplink == :no_command
   expect outcome.indexes_sent() == [[], [0, 1], [2, 3]]
@@ -120,13 +111,7 @@ test "a log that makes way for others goes in an idle pass, and is freed before 
     LogFile { ..log_of(5), recorded_at: 9100 },
   ]
   passes = [uplink(100), downlink(200, station: 1), downlink(300), uplink(9000)]
-  scenario = Scenario {
-    mission: Mission { ..mission_of(files, passes), recorder_bytes: 50 },
-    conditions: [Conditions {}, Conditions {}],
-    logs: files.map(file => portions.zeros(file.bytes, 10)),
-  }
-
-  outcome = run(scenario, 1)
+  outcome = outcome_of(Mission { ..mission_of(files, passes), recorder_bytes: 50 })
   expect outcome.satellite.cut_short.is_empty()
   expect outcome.contacts().map(contact => contact.sent().map(sent => sent.file))
     == [[1, 3], [0], [2, 4], []]
@@ -224,19 +209,14 @@ test "until a pass is booked, the plans are those of a run that doesn't have it"
 test "a pass that opened before a late command doesn't make the planner forget that it's aboard" {
   // The second pass reports that it had no plan, just after the first has reported plan 1.
   passes = [uplink(100), downlink(102), downlink(290), uplink(300), downlink(400), downlink(500)]
-  scenario = Scenario {
-    mission: mission_of([log_of(6)], passes),
-    conditions: [Conditions { faults: [radio_off(100, 104)] }, Conditions {}],
-    logs: [portions.zeros(60, 10)],
-  }
-
+  scenario = scenario_of(mission_of([log_of(6)], passes), [radio_off(100, 104)])
   expect audited(scenario, 1).plans.size == 2
   expect run(scenario, 1).indexes_sent() == [[0], [], [4, 5], [1, 2], [3], []]
 }
 
 // Whether a station hears the status in a pass from 200 to 215, whose frames end at 205 and 210.
 fn hears_status(faults: [Fault]) -> Bool {
-  scenario = small_scenario([uplink(100), Pass { ..downlink(200), end: 215 }], faults)
+  scenario = scenario_of(four_portions([uplink(100), Pass { ..downlink(200), end: 215 }]), faults)
   audited(scenario, 1).reports[1].status is not none
 }
 
@@ -250,7 +230,7 @@ test "the status is heard in a pass's first second, in its last, or with any fra
 test "a report has the last status that its station heard" {
   // The second pass has two frames in its first second, and the other two in the next.
   passes = [Pass { ..uplink(100), end: 101 }, Pass { ..uplink(200), bytes_per_second: 20 }]
-  scenario = small_scenario(passes, [
+  scenario = scenario_of(four_portions(passes), [
     Fault { trouble: :weather(50), start: 200, end: 202 },
     radio_off(202, 210),
   ])

@@ -1,7 +1,11 @@
-import ./faults { Conditions, Fault }
+import ./faults { Fault }
 import ./mission { LogFile, Pass }
-import ./samples { downlink, log_of, mission_of, uplink }
-import ./scenario { Scenario }
+import ./samples { downlink, link_cut, log_of, mission_of, outcome_of, radio_off, uplink }
+
+fn summary_of(mission: Mission, near: [Fault] = [], far: [Fault] = []) -> List<Text> {
+  outcome = outcome_of(mission, near, far)
+  sections(mission, outcome, tally.files(mission, outcome))
+}
 
 test "every file, every fate and every duplicate is in the summary" {
   logs = [
@@ -13,15 +17,7 @@ test "every file, every fate and every duplicate is in the summary" {
   mission = Mission { ..mission_of(logs, passes), recorder_bytes: 75 }
 
   // Pass 2's report is held up, so pass 3 repeats it.
-  near = Conditions { faults: [Fault { trouble: :link, start: 200, end: 500 }] }
-  scenario = Scenario {
-    mission,
-    conditions: [near, Conditions {}],
-    logs: logs.map(log => portions.zeros(log.bytes, 10)),
-  }
-
-  outcome = simulation.run(scenario, 1)
-  expect sections(mission, outcome, tally.files(mission, outcome)).join("\n") == """
+  expect summary_of(mission, [link_cut(200, 500)]).join("\n") == """
     Files
       name    priority  bytes  archived  state
       prompt         2     10       1/1  complete at 115s
@@ -52,11 +48,7 @@ test "every file, every fate and every duplicate is in the summary" {
 fn overlapping_summary(near_faults: [Fault]) -> Text {
   passes = [uplink(100), uplink(1000, station: 1), Pass { ..uplink(1001), bytes_per_second: 5 }]
   mission = mission_of([log_of(4)], passes)
-  near = Conditions { faults: near_faults + [Fault { trouble: :equipment, start: 105, end: 110 }] }
-  far = Conditions { faults: [Fault { trouble: :link, start: 0, end: 1001 }] }
-  scenario = Scenario { mission, conditions: [near, far], logs: [portions.zeros(40, 10)] }
-  outcome = simulation.run(scenario, 1)
-  sections(mission, outcome, tally.files(mission, outcome)).join("\n")
+  summary_of(mission, near_faults + [radio_off(105, 110)], far: [link_cut(0, 1001)]).join("\n")
 }
 
 test "where passes overlap, the duplicate is the frame that came second" {
@@ -64,14 +56,8 @@ test "where passes overlap, the duplicate is the frame that came second" {
 }
 
 test "where passes overlap, a frame that follows a lost one is a retry" {
-  text = overlapping_summary([Fault { trouble: :equipment, start: 1002, end: 1003 }])
+  text = overlapping_summary([radio_off(1002, 1003)])
   expect text.contains("sent: 5 portions, including 1 retry and 0 duplicates\n")
-}
-
-fn summary_of(mission: Mission) -> List<Text> {
-  logs = mission.files.map(log => portions.zeros(log.bytes, 10))
-  outcome = simulation.run(Scenario { mission, conditions: List.filled(2, Conditions {}), logs }, 1)
-  sections(mission, outcome, tally.files(mission, outcome))
 }
 
 test "each priority that a file has gets a row, even if the file is empty or nothing is reserved" {

@@ -1,15 +1,10 @@
-import ./faults { Conditions, Fault }
 import ./mission { Pass }
 import ./reserves { Reserve }
 import ./samples {
-  Kind, downlink, log_of, mission_of, patchy_scenario, random_scenario, run, uplink,
+  Kind, downlink, link_cut, log_of, mission_of, outcome_of, patchy_scenario, radio_off,
+  random_scenario, run, uplink,
 }
 import ./scenario { Scenario }
-
-fn outcome_of(mission: Mission, faults: [Fault] = []) -> Outcome {
-  logs = mission.files.map(file => portions.zeros(file.bytes, 10))
-  simulation.run(Scenario { mission, conditions: [Conditions { faults }, Conditions {}], logs }, 1)
-}
 
 test "one file can meet every fate" {
   logs = [LogFile { ..log_of(7), deadline: 115 }]
@@ -30,29 +25,23 @@ test "one file can meet every fate" {
 
 test "a file is complete when its last arrival is stored, even if that's its first portion" {
   mission = mission_of([log_of(2)], [uplink(100), uplink(200)])
-  outcome = outcome_of(mission, [Fault { trouble: :equipment, start: 101, end: 105 }])
+  outcome = outcome_of(mission, [radio_off(101, 105)])
   expect outcome.archive.portions.keys().map(portion => portion.index) == [1, 0]
   expect files(mission, outcome)[0].last_stored_at == 215
 }
 
 test "sending a lost portion again is a retry, and a caught one a duplicate" {
   mission = mission_of([log_of(2)], [uplink(100), uplink(600, station: 1)])
-  faults = [
-    Fault { trouble: :equipment, start: 105, end: 110 },
-    Fault { trouble: :link, start: 101, end: 900 },
-  ]
+  faults = [radio_off(105, 110), link_cut(101, 900)]
   expect traffic(mission, outcome_of(mission, faults))
     == Traffic { sent: 4, retries: 1, duplicates: [Duplicates { pass: 1, runs: [run(0, 0, 1)] }] }
 }
 
 test "a portion that was once caught is a duplicate, even after a try that was lost" {
   mission = mission_of([log_of(2)], [uplink(100), uplink(600, station: 1), uplink(1000)])
-  near = Conditions { faults: [Fault { trouble: :link, start: 101, end: 975 }] }
-  far = Conditions { faults: [Fault { trouble: :equipment, start: 601, end: 610 }] }
-  scenario = Scenario { mission, conditions: [near, far], logs: [portions.zeros(20, 10)] }
+  outcome = outcome_of(mission, near: [link_cut(101, 975)], far: [radio_off(601, 610)])
   duplicates = [1, 2].map(pass => Duplicates { pass, runs: [run(0, 0, 2)] })
-  expect traffic(mission, simulation.run(scenario, 1))
-    == Traffic { sent: 6, retries: 0, duplicates }
+  expect traffic(mission, outcome) == Traffic { sent: 6, retries: 0, duplicates }
 }
 
 test "a portion is called in time or late by when its report came" {

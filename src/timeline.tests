@@ -1,8 +1,6 @@
-import ./faults { Conditions, Fault }
+import ./faults { Fault }
 import ./mission { Pass }
-import ./samples { downlink, log_of, mission_of, uplink }
-import ./scenario { Scenario }
-import ./simulation
+import ./samples { downlink, link_cut, log_of, mission_of, outcome_of, radio_off, uplink }
 
 test "a run with every kind of trouble" {
   passes = [
@@ -14,16 +12,9 @@ test "a run with every kind of trouble" {
     uplink(900),
   ]
   mission = Mission { ..mission_of([log_of(5)], passes), recorder_bytes: 40 }
-  near = Conditions {
-    faults: [
-      Fault { trouble: :equipment, start: 105, end: 110 },
-      Fault { trouble: :link, start: 200, end: 400 },
-    ],
-  }
-
-  far = Conditions { faults: [Fault { trouble: :weather(100), start: 600, end: 610 }] }
-  scenario = Scenario { mission, conditions: [near, far], logs: [portions.zeros(50, 10)] }
-  expect lines(mission, simulation.run(scenario, 1).journal).join("\n") == """
+  near = [radio_off(105, 110), link_cut(200, 400)]
+  far = [Fault { trouble: :weather(100), start: 600, end: 610 }]
+  expect lines(mission, outcome_of(mission, near, far).journal).join("\n") == """
       0s  log is recorded: 5 portions, but the recorder has room for only 4
       0s  pass 1 (near) has no plan: 0 sent, 0 caught
             uplink: no command reached the station in time
@@ -63,9 +54,7 @@ test "a run with every kind of trouble" {
 
 test "a plan that's overtaken on a slow link isn't said to be aboard" {
   mission = mission_of([log_of(4)], [uplink(500), uplink(600, station: 1)])
-  conditions = List.filled(2, Conditions {})
-  scenario = Scenario { mission, conditions, logs: [portions.zeros(40, 10)] }
-  story = lines(mission, simulation.run(scenario, 1).journal)
+  story = lines(mission, outcome_of(mission).journal)
   expect story.filter(line => line.contains("uplink:")).map(line => "{line.trim()}")
     == ["uplink: plan 2 is aboard", "uplink: plan 1 got through, but a newer one is aboard"]
 }
@@ -78,9 +67,7 @@ test "bookings come first in their second, in the order of their passes" {
     Pass { ..downlink(300, station: 1), booked_at: 115 },
   ]
   mission = mission_of([log_of(1)], passes)
-  conditions = List.filled(2, Conditions {})
-  scenario = Scenario { mission, conditions, logs: [portions.zeros(10, 10)] }
-  expect lines(mission, simulation.run(scenario, 1).journal)[..7] == [
+  expect lines(mission, outcome_of(mission).journal)[..7] == [
     "  0s  pass 3 (near) is booked",
     "  0s  log is recorded: 1 portion",
     "100s  pass 1 (near) has no plan: 0 sent, 0 caught",
