@@ -91,9 +91,20 @@ pub fn random_scenario(seed: Int) -> Scenario {
   }
 }
 
+// A random scenario whose passes open in a few groups, so that most of them overlap.
+fn crowded_scenario(seed: Int) -> Scenario {
+  scenario = random_scenario(seed)
+  passes = scenario.mission.passes.map(pass => {
+    early = pass.start % 200
+    Pass { ..pass, start: pass.start - early, end: pass.end - early }
+  })
+
+  Scenario { ..scenario, mission: Mission { ..scenario.mission, passes } }
+}
+
 // A scenario whose passes open in groups, a few seconds apart, and have short faults, often from
 // their first second. None of its weather is partial.
-pub fn patchy_scenario(seed: Int) -> Scenario {
+fn patchy_scenario(seed: Int) -> Scenario {
   var scenario = random_scenario(seed), rng = random.new(~seed)
   for edit conditions in scenario.conditions {
     conditions.faults.retain(fault => fault.trouble is :link)
@@ -126,7 +137,7 @@ pub fn patchy_scenario(seed: Int) -> Scenario {
 }
 
 // A patchy scenario with reserves and orders, some for a priority that no file has.
-pub fn reserved_scenario(seed: Int) -> Scenario {
+fn reserved_scenario(seed: Int) -> Scenario {
   var scenario = patchy_scenario(seed), rng = random.new(seed ^ 0x5eed), listed = List<Reserve>()
   for priority in 0..4 {
     var times = Set.of(List.filled_by(rng.below(4), _ => some(10 * rng.below(70))))
@@ -163,11 +174,12 @@ pub fn booked_scenario(seed: Int) -> Scenario {
   scenario
 }
 
-pub type Kind = random | patchy | reserved | booked
+pub type Kind = random | crowded | patchy | reserved | booked
 
 pub fn Kind.scenario(self, seed: Int) -> Scenario {
   match self {
     :random => random_scenario(seed)
+    :crowded => crowded_scenario(seed)
     :patchy => patchy_scenario(seed)
     :reserved => reserved_scenario(seed)
     :booked => booked_scenario(seed)

@@ -29,6 +29,14 @@ fn Outcome.in_order_of_effect(self) -> List<Entry> {
   })
 }
 
+// Goes through the agenda as `run` does, but leaves it to `handle` to perform each action.
+fn World.run_by(edit self, handle: fn(edit World, Action)) {
+  while @agenda.pop(is_sooner) is some(next) {
+    @now = next.at
+    handle(edit self, next.action)
+  }
+}
+
 fn four_portions(passes: [Pass]) -> Mission { mission_of([log_of(4)], passes) }
 
 fn Outcome.indexes_sent(self) -> List<List<Int>> {
@@ -76,14 +84,13 @@ test "a command is tried in each second of its pass, 900 times at most" {
 
 test "a command that reaches the station after its pass opens isn't tried" {
   var world = World(scenario_of(four_portions([uplink(100)]), [radio_off(100, 105)]), 1)
-  while world.agenda.pop(is_sooner) is some(next) {
-    world.now = next.at
-    if next.action is :deliver(_, :command(_)) and next.at <= 100 {
-      world.schedule(101, next.action)  // No simulated link is this late by itself.
+  world.run_by((edit running, action) => {
+    if action is :deliver(_, :command(_)) and running.now <= 100 {
+      running.schedule(101, action)  // No simulated link is this late by itself.
     } else {
-      world.perform(next.action)
+      running.perform(action)
     }
-  }
+  })
 
   expect world.satellite.status().plan is none
 }
@@ -154,15 +161,14 @@ test "each recorded portion is always aboard or archived, with its own bytes" {
 // Runs a scenario, and has the model judge each plan as it's made.
 fn audited(scenario: Scenario, seed: Int) -> Audit {
   var world = World(scenario, seed), audit = Audit { mission: scenario.mission }
-  while world.agenda.pop(is_sooner) is some(next) {
-    world.now = next.at
-    world.perform(next.action)
-    if next.action is :deliver(_, :report(report)) { audit.reports.push(report.value) }
-    if next.action is :revise(_) {
-      some(:planned(plan, _)) = world.journal.last()?.event else panic("a plan is noted")
+  world.run_by((edit running, action) => {
+    running.perform(action)
+    if action is :deliver(_, :report(report)) { audit.reports.push(report.value) }
+    if action is :revise(_) {
+      some(:planned(plan, _)) = running.journal.last()?.event else panic("a plan is noted")
       audit.check(plan)
     }
-  }
+  })
 
   audit
 }

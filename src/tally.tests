@@ -1,10 +1,8 @@
 import ./mission { Pass }
 import ./reserves { Reserve }
 import ./samples {
-  Kind, downlink, link_cut, log_of, mission_of, outcome_of, patchy_scenario, radio_off,
-  random_scenario, run, uplink,
+  Kind, downlink, link_cut, log_of, mission_of, outcome_of, radio_off, run, uplink,
 }
-import ./scenario { Scenario }
 
 test "one file can meet every fate" {
   logs = [LogFile { ..log_of(7), deadline: 115 }]
@@ -68,18 +66,6 @@ test "a portion is called in time or late by when its report came" {
   }
 }
 
-// Makes a scenario's passes open in a few groups, so that most of them overlap.
-fn crowded(scenario: Scenario) -> Scenario {
-  passes = scenario.mission.passes.map(pass => {
-    early = pass.start % 200
-    Pass { ..pass, start: pass.start - early, end: pass.end - early }
-  })
-
-  Scenario { ..scenario, mission: Mission { ..scenario.mission, passes } }
-}
-
-type Sample = random | crowded | patchy
-
 data Try { portion: Portion, pass: PassId, over_at: Int, was_caught: Bool }
 
 fn all_tries(mission: Mission, outcome: Outcome) -> List<Try> {
@@ -102,14 +88,9 @@ fn all_tries(mission: Mission, outcome: Outcome) -> List<Try> {
 }
 
 test "each sending is a first try, a retry or a duplicate, by what the earlier frames did" {
-  kind = each(Sample.all)
+  kind = each(Kind.random, Kind.crowded, Kind.patchy)
   for seed in 0..1000 {
-    scenario = match kind {
-      :random => random_scenario(seed)
-      :crowded => crowded(random_scenario(seed))
-      :patchy => patchy_scenario(seed)
-    }
-
+    scenario = kind.scenario(seed)
     outcome = simulation.run(scenario, seed)
     tries = all_tries(scenario.mission, outcome)
     var expected = Traffic { sent: tries.size }
