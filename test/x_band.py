@@ -1,27 +1,14 @@
 #!/usr/bin/env python3
 """Runs links of 100 Mbit/s and more through $PROGRAM. They should cost what slow ones do."""
-import json
-import os
-import subprocess
-
 from month import month
-
-
-def run(scenario):
-    """Returns the exit code, the summary and the seconds of processor time."""
-    with open("scenario.json", "w") as file:
-        json.dump(scenario, file)
-    command = [os.environ["PROGRAM"], "scenario.json", "--summary"]
-    before = os.times().children_user
-    done = subprocess.run(command, stdout=subprocess.PIPE, text=True)
-    return done.returncode, done.stdout, os.times().children_user - before
+from runner import run
 
 
 def counts(summary):
     return [line for line in summary.splitlines() if line.startswith(("  sent:", "  archived:"))]
 
 
-_, slow_summary, usual = run(month())
+_, slow_summary, usual = run(month(), "--summary")
 
 code, summary, seconds = run({
     "portion_bytes": 4_000_000,
@@ -31,7 +18,7 @@ code, summary, seconds = run({
     "passes": [{
         "station": "s", "start": 100, "end": 500, "bytes_per_second": 2_000_000_000, "uplink": True,
     }],
-})
+}, "--summary")
 assert code == 0 and summary == """\
 Files
   name  priority         bytes       archived  state
@@ -50,7 +37,7 @@ Totals
 """, summary
 assert seconds <= usual / 2, f"one pass took {seconds:.0f}s, and a whole month {usual:.0f}s"
 
-code, summary, seconds = run(month(scale=1024))
+code, summary, seconds = run(month(scale=1024), "--summary")
 assert code == 1 and counts(summary) == counts(slow_summary), summary[-300:]
 assert "archived: 1,000,000 portions" in summary, summary[-300:]
 assert seconds <= 3 * usual, f"the month took {seconds:.0f}s, against {usual:.0f}s"
