@@ -1,5 +1,6 @@
 // The planner's rules. It stores what the stations report, and makes a new plan for each uplink. It
 // knows the mission, but learns of weather and failures only from reports, or from their absence.
+// The numbered rules are those of NOTES.md.
 import ./archive { Archive }
 import ./issued { Issued }
 import ./messages { Command, Plan, Report }
@@ -144,22 +145,39 @@ pub fn Planner.hear_report(edit self, report: Report, now: Int) -> List<Portion>
   stored
 }
 
-// Plans every known pass from `carrier` on. Returns none if that pass couldn't take the plan up.
-pub fn Planner.revise(edit self, carrier: PassId, now: Int) -> Command? {
-  require 0 <= carrier < @mission.passes.size
-  claim identical(@archive, old @archive)
-  claim (result is not none) == @mission.can_instruct(carrier, now)
-  claim if result is some(command) {
-    can_arrive_first(@mission, command.plan)
-      and fits_every_window(@mission, command.plan)
-      and command.plan.has_no_repeats()
-      and command.plan.made_at == now
-      and command.plan.carrier == carrier
-      and every receipt in command.receipts { @archive.portions.has(receipt.portion()) }
+// Plans every known pass from `carrier` on. That pass has to be able to take the plan up.
+pub fn Planner.revise(edit self, carrier: PassId, now: Int) -> Command {
+  require 0 <= carrier < @mission.passes.size and @mission.can_instruct(carrier, now)
+  claim result.plan.made_at == now and result.plan.carrier == carrier
+
+  // Rule 1: there are receipts only for what's archived.
+  claim result.is_backed_by(@archive)
+
+  // Rule 2: no pass is assigned more than its window can carry.
+  claim fits_every_window(@mission, result.plan)
+
+  // Rule 3: the plan can go up before any pass that it gives work.
+  claim can_arrive_first(@mission, result.plan)
+
+  // Rule 7: it has each portion that's needed once, unless there's no room, and has no other.
+  claim every portion: Portion {
+    match schedule.times_assigned(result.plan.assignments, portion) {
+      0 => not (old self).needs(portion, carrier, now)
+        or schedule.has_no_room(@mission, carrier, now, result.plan.assignments, portion.file)
+      1 => (old self).needs(portion, carrier, now)
+      else => false
+    }
   }
 
-  // It neither uses nor counts on a pass that's still to be booked, unless time has gone backward.
-  claim if result is some(command) { uses_only_booked(@mission, command.plan) }
+  // Rule 9: no pass is given the same portion twice.
+  claim result.plan.has_no_repeats()
+
+  // Rule 11: it has the orders that have been given, and none that's still to come.
+  claim reserves.are_latest(result.plan.reserves, @mission.reserves, now)
+
+  // Rule 12: it neither uses nor counts on a pass that's still to be booked, unless time has gone
+  // backward.
+  claim uses_only_booked(@mission, result.plan)
   claim if (old @history).all(entry => entry.plan.made_at <= now) {
     every pass in 0..carrier {
       every portion: Portion {
@@ -168,39 +186,17 @@ pub fn Planner.revise(edit self, carrier: PassId, now: Int) -> Command? {
     }
   }
 
-  // It has the orders that have been given, and none that's still to come.
-  claim if result is some(command) {
-    reserves.are_latest(command.plan.reserves, @mission.reserves, now)
-  }
-
-  // The plan has each portion that's needed once, unless there's no room for it, and has no other.
-  claim if result is some(command) {
-    every portion: Portion {
-      match schedule.times_assigned(command.plan.assignments, portion) {
-        0 => not (old self).needs(portion, carrier, now)
-          or schedule.has_no_room(@mission, carrier, now, command.plan.assignments, portion.file)
-        1 => (old self).needs(portion, carrier, now)
-        else => false
-      }
-    }
-  }
-
-  claim if result is some(command) {
-    every pass, runs in command.plan.assignments {
-      every run in runs { schedule.can_carry(@mission, carrier, now, pass, run.file) }
-    }
+  // No file goes in a pass that can't carry it, such as one that opens before it's recorded.
+  claim every pass, runs in result.plan.assignments {
+    every run in runs { schedule.can_carry(@mission, carrier, now, pass, run.file) }
   }
 
   // It's remembered as the newest plan, and nothing else that the planner knows changes.
+  claim result.plan.number == @history.size
+  claim @history
+    == old @history + [Issued { plan: result.plan, receipt_count: @archive.receipts.size }]
   claim identical(self, Planner { ..old self, history: @history })
-  claim match result {
-    some(command) => command.plan.number == @history.size
-      and @history
-        == old @history + [Issued { plan: command.plan, receipt_count: @archive.receipts.size }]
-    none => @history == old @history
-  }
 
-  if not @mission.can_instruct(carrier, now) { return none }
   assignments = schedule.assign(@mission, carrier, now, @wanted(carrier, now))
   plan = Frozen.of(Plan {
     number: @history.size + 1,

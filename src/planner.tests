@@ -1,3 +1,5 @@
+import sim
+import tasks
 import ./messages { Frame, Status }
 import ./mission { Pass }
 import ./samples { downlink, log_of, mission_of, run, uplink }
@@ -5,17 +7,23 @@ import ./samples { downlink, log_of, mission_of, run, uplink }
 // A planner for one log of ten portions, which has sent plan 1 to the first pass.
 fn started(passes: [Pass]) -> Planner {
   var planner = Planner(mission_of([log_of(10)], passes))
-  expect planner.revise(0, 0) is not none
+  _ = planner.revise(0, 0)
   planner
 }
 
 fn Planner.assigns(edit self, carrier: PassId, now: Int) -> List<Run> {
-  (@revise(carrier, now) else panic("the pass can be instructed")).plan.assignments[carrier]
+  @revise(carrier, now).plan.assignments[carrier]
 }
 
 fn Planner.releases(edit self, carrier: PassId, now: Int) -> List<Run> {
-  command = @revise(carrier, now) else panic("the pass can be instructed")
+  command = @revise(carrier, now)
   portions.runs_of(command.receipts.map(receipt => receipt.portion()))
+}
+
+// Whether asking for this plan breaks what `revise` requires.
+fn refuses(mission: Mission, carrier: PassId, now: Int) -> Bool {
+  tasks.isolated(() => { _ = Planner(mission).revise(carrier, now) }) catch _ { return true }
+  false
 }
 
 fn report(pass: PassId, plan: Int, caught: [Run]) -> Report {
@@ -32,11 +40,9 @@ test "there's no plan for a pass that has no uplink, or that it couldn't reach" 
     [uplink(25), downlink(100), uplink(249, station: 1), uplink(300, station: 1)],
   )
   expect [0, 1, 2, 3].map(pass => send_times(mission, pass)) == [[0, 5, 20], [], [], [20, 35, 50]]
-  var planner = Planner(mission)
-  expect planner.revise(1, 0) is none
-    and planner.revise(2, 0) is none
-    and planner.revise(3, 51) is none
-  expect planner.revise(3, 50)?.plan.assignments == [[], [], [], [run(0, 0, 1)]]
+  sim.allow_panics(3)
+  expect refuses(mission, 1, 0) and refuses(mission, 2, 0) and refuses(mission, 3, 51)
+  expect Planner(mission).revise(3, 50).plan.assignments == [[], [], [], [run(0, 0, 1)]]
 }
 
 test "sends that would come before a booking are at the booking, unless that's too late" {
@@ -51,7 +57,8 @@ test "sends that would come before a booking are at the booking, unless that's t
   )
   mission = mission_of([log_of(1)], [Pass { ..uplink(1000, station: 1), booked_at }])
   expect send_times(mission, 0) == expected
-  expect Planner(mission).revise(0, booked_at - 1) is none
+  sim.allow_panics(1)
+  expect refuses(mission, 0, booked_at - 1)
 }
 
 test "a portion that a station missed moves to a later pass" {

@@ -76,7 +76,6 @@ pub fn assign(
   proved require wanted.size == mission.files.size and is_filed(wanted)
   claim result.size == mission.passes.size
   claim every pass, runs in result { fits(mission, pass, runs) }
-  claim every pass, runs in result { pass >= first_pass or runs.is_empty() }
   claim every pass, runs in result {
     every run in runs { can_carry(mission, first_pass, now, pass, run.file) }
   }
@@ -109,8 +108,7 @@ pub fn assign(
     }
 
     invariant every done, runs in assignments {
-      (done >= first_pass or runs.is_empty())
-        and every run in runs { can_carry(mission, first_pass, now, done, run.file) }
+      every run in runs { can_carry(mission, first_pass, now, done, run.file) }
     }
 
     invariant every portion: Portion {

@@ -203,7 +203,7 @@ fn World.record(edit self, file: FileId) {
 }
 
 fn World.revise(edit self, carrier: PassId) {
-  command = Frozen.of(@planner.revise(carrier, @now) else panic("send times are before the cutoff"))
+  command = Frozen.of(@planner.revise(carrier, @now))
   overdue = List.filled_by(carrier, pass => pass).filter(pass => @planner.is_overdue(pass, @now))
   @note(:planned(command.plan, overdue))
   for at in planner.send_times(@mission, carrier) { @schedule(at, :send_command(carrier, command)) }
