@@ -7,6 +7,7 @@ code=0
 "$PROGRAM" "$examples/storm.json" --logs "$examples/logs" --out got > report || code=$?
 test "$code" = 1
 grep -qF 'flare.log missed its deadline of 3000s' report
+grep -qF 'late: flare.log[6]' report
 grep -qF 'counts pass 3 (troll) as lost' report
 grep -qF 'archived: 37 portions' report
 cmp "$examples/logs/plasma.csv" got/complete/plasma.csv
