@@ -1,6 +1,6 @@
 // What the recorder did with a new log.
 import ./mission { FileId }
-import ./portions { Run }
+import ./portions { Portion, Run }
 
 // Counts of the log's portions, which come in this order. Those that are turned away would have
 // fitted but for the reserves. Those that are lost wouldn't have fitted anyway.
@@ -24,5 +24,10 @@ pub fn Intake.verdict(self, index: Int) -> Verdict {
 
 // The end of the log, whether it was turned away or lost.
 pub fn Intake.not_kept(self, file: FileId) -> Run {
+  claim every portion: Portion {
+    result.holds(portion)
+      == (portion.file == file and (@turns_away(portion.index) or @loses(portion.index)))
+  }
+
   Run { file, first: @kept, count: @turned_away + @lost }
 }

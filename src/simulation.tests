@@ -1,7 +1,7 @@
 // Checks the rules in NOTES.md on whole runs.
 import random
-import ./faults { Conditions, Fault }
 import ./audit { Audit }
+import ./faults { Conditions, Fault }
 import ./messages { Plan }
 import ./mission { LogFile, Pass }
 import ./portions { Run }
