@@ -29,19 +29,34 @@ pub spec fn Fault.stops_nothing(self) -> Bool { @trouble is :link | :weather(0) 
 
 // The faults that cover any second from `from`, and before `until`, as they're listed.
 pub fn during(faults: [Fault], from: Int, until: Int) -> List<Fault> {
-  var met = List<Fault>()
-  refill(edit met, faults, from, until)
-  met
+  faults.filter(fault => fault.overlaps(from, until))
 }
 
-// The same, for a loop that reuses its list.
-pub fn refill(edit met: List<Fault>, faults: [Fault], from: Int, until: Int) {
-  claim met == faults.filter(fault => fault.overlaps(from, until))
+// Some consecutive seconds that all have the same faults.
+pub data Spell { met: List<Fault>, end: Int }
 
-  met.clear()
-  for fault in faults {
-    if fault.overlaps(from, until) { met.push(fault) }
+// The spell that lasts from `start` until a fault begins or ends, or else until `until`.
+pub fn spell_from(faults: [Fault], start: Int, until: Int) -> Spell {
+  require start < until
+  claim start < result.end <= until
+  claim every at in start..result.end {
+    every fault: Fault {
+      result.met.has(fault) == (faults.has(fault) and fault.start <= at < fault.end)
+    }
   }
+
+  met = during(faults, start, start + 1)
+  var end = until
+  if met.min_by(fault => fault.end) is some(first) { end = min(end, first.end) }
+  for done, fault in faults {
+    invariant every other in faults[..done] { other.start <= start or end <= other.start }
+    invariant every other in met { end <= other.end }
+
+    if end == start + 1 { break }  // This saves a search where weather is listed by the second.
+    if fault.start > start { end = min(end, fault.start) }
+  }
+
+  Spell { met, end }
 }
 
 // What goes wrong at one station. No node can see this.

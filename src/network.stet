@@ -4,7 +4,7 @@ part radio
 
 import crc
 import random
-import ./faults { Conditions, Fault, Percent, during, refill }
+import ./faults { Conditions, Fault, Percent, Spell, during, spell_from }
 import ./messages { Frame }
 import ./mission { Mission, Pass, PassId, StationId }
 import ./portions { Contents }

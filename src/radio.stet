@@ -20,10 +20,14 @@ pub fn Network.first_heard(edit self, station: StationId, from: Int, until: Int)
   claim every at in from..(result else until) { not @conditions[station].must_hear(at) }
 
   faults = during(@conditions[station].faults, from, until)
-  var met = List<Fault>()
-  for at in from..until {
-    refill(edit met, faults, at, at + 1)
-    if signal(edit @rng, met) is :clear { return at }
+  var start = from
+  while start < until {
+    Spell { met, end } = spell_from(faults, start, until)
+    for at in start..end {
+      if signal(edit @rng, met) is :clear { return at }
+    }
+
+    start = end
   }
 
   none
