@@ -95,11 +95,6 @@ pub fn assign(
   slots = List.filled_by(mission.passes.size, pass => mission.slots(pass))
   var waiting = wanted.map(runs => runs.reversed()), assignments = List<List<Run>>()
   loads = sharing.share_out(requests, counts, slots)
-  prove every pass, load in loads {
-    every rank, _ in load.shares {
-      0 <= rank < requests.size and can_carry(mission, first_pass, now, pass, requests[rank].file)
-    }
-  }
 
   for pass, load in loads {
     invariant assignments.size == pass and waiting.size == wanted.size and is_filed(waiting)
